@@ -1,0 +1,87 @@
+// Measuring a stretch. A surveyor holds one end of the rod at a peg, swings the other end to the
+// first bit of shore that it meets further on, and drives in the next peg there.
+import ./geometry { Disc, Point }
+import ./rods { Rod }
+import ./shore { Mark, Span }
+
+// What a finished survey hands in. The gap is from the last peg to the end, in whole inches.
+pub data Report { rod: Rod, steps: u32, gap: Int } where 0 <= gap < rod.inches
+
+pub fn Report.inches(self) -> Int {
+  claim result == @steps * @rod.inches + @gap
+
+  Int(@steps) * @rod.inches + @gap
+}
+
+// A peg is on the straight piece of shore that starts at `mark`.
+pub data Peg { mark: Mark, point: Point }
+
+// A survey that's under way.
+pub type Walk { pub readonly rod: Rod, pub readonly peg: Peg, pub readonly steps: u32 }
+
+pub fn Walk.new(shore: Span, rod: Rod) -> Walk {
+  Walk { rod, peg: Peg { mark: shore.first, point: shore.from }, steps: 0 }
+}
+
+// Lays the rod once more. If there's no room for that, it measures the gap and reports instead.
+pub fn Walk.step(edit self, shore: Span) -> Report? {
+  require @peg.mark < shore.last
+
+  claim @rod == old @rod
+  claim if result is none { @steps == old @steps + 1 and @peg.mark < shore.last }
+  claim if result is some(report) {
+    report.rod == @rod
+      and report.steps == old @steps
+      and identical(self, old self)
+      and F64(report.gap) == @peg.point.distance_to(shore.to).floor()
+  }
+
+  swing = Disc { center: @peg.point, radius: F64(@rod.inches) }
+  if first_exit(shore, @peg.mark, swing) is some(peg) {
+    @peg = peg
+    @steps += 1
+    return none
+  }
+
+  Report {
+    rod: @rod,
+    steps: @steps,
+    gap: @peg.point.distance_to(shore.to).floor().to_int_clamped(),
+  }
+}
+
+// Where the shore first leaves `swing`, from `start` on.
+fn first_exit(span: Span, start: Mark, swing: Disc) -> Peg? {
+  require start < span.last
+
+  claim if result is some(peg) { peg.mark < span.last }
+  claim if result is none { swing.center.distance_to(span.to) < swing.radius }
+
+  ends_inside = swing.center.distance_to(span.to) < swing.radius
+  if ends_inside and (span.is_straight() or swing.surrounds(span.bounds())) { return none }
+  if span.is_straight() {
+    return Peg { mark: span.first, point: crossing(span, swing) }
+  }
+
+  (before, after) = span.halves()
+  if start < before.last and first_exit(before, start, swing) is some(peg) { return peg }
+  first_exit(after, start, swing)
+}
+
+// Where a straight piece that starts inside `swing` meets its edge. This solves a quadratic.
+fn crossing(piece: Span, swing: Disc) -> Point {
+  along = piece.to.minus(piece.from)
+  out = piece.from.minus(swing.center)
+  (a, b, c) = (along.dot(along), along.dot(out), out.dot(out) - swing.radius * swing.radius)
+  piece.from.toward(piece.to, ((b * b - a * c).sqrt() - b) / a)
+}
+
+// A whole survey at once.
+pub fn measure(shore: Span, rod: Rod) -> Report {
+  claim result.rod == rod
+
+  var walk = Walk(shore, rod)
+  loop {
+    if walk.step(shore) is some(report) { return report }
+  }
+}
