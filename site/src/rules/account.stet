@@ -1,0 +1,47 @@
+// The Admiralty's account for one stretch of shore: what's been reported, and what's been paid.
+import ./rods { Rod }
+import ./survey { Report }
+
+pub data Entry { report: Report, pay: Size }
+
+pub type Account {
+  pub readonly old_chart: Report,  // What the Admiralty knew before the contract.
+  pub readonly entries: List<Entry>,
+  pub readonly record: Int,
+}
+  // No inch is paid for twice, and no new inch goes unpaid.
+  claim @entries.sum(entry => entry.pay) == @record - @old_chart.inches()
+  // The record is the longest length that has really been reported.
+  claim @old_chart.inches() <= @record
+  claim every entry in @entries { entry.report.inches() <= @record }
+  claim @record == @old_chart.inches() or any entry in @entries { entry.report.inches() == @record }
+
+pub fn Account.new(old_chart: Report) -> Account {
+  Account { old_chart, entries: [], record: old_chart.inches() }
+}
+
+pub fn Account.earned(self) -> Int { @record - @old_chart.inches() }
+
+// Enters a survey, and pays a farthing for each inch by which it beats the record.
+pub fn Account.file(edit self, report: Report) -> Entry {
+  claim result.pay == max(0, report.inches() - old @record)
+  claim result.report == report and @entries == old @entries + [result]
+  claim @record == old @record + result.pay and @old_chart == old @old_chart
+
+  entry = Entry { report, pay: max(0, report.inches() - @record) }
+  @entries.push(entry)
+  @record += entry.pay
+  entry
+}
+
+pub fn Account.has_used(self, rod: Rod) -> Bool {
+  rod == @old_chart.rod or @entries.any(entry => entry.report.rod == rod)
+}
+
+// Every measurement, from the longest rod's to the shortest's.
+pub fn Account.reports(self) -> List<Report> {
+  var reports = @entries.map(entry => entry.report)
+  reports.push(@old_chart)
+  reports.sort_by(report => Int(report.rod))
+  reports
+}
