@@ -1,0 +1,80 @@
+// What there is to buy. Prices are in pounds.
+//
+// The island has only so many miles to give each rod, so each thing goes on sale with a certain
+// rod. That way no spending spree can leave the firm short of the next one, as firm.tests checks.
+import ./rods { Rod }
+
+pub type Ware = rod | surveyor | kit
+pub data Offer { title: Str, pounds: Size, needs: Rod }
+
+// The firm starts with the first of these, and hires the rest in order.
+pub table Surveyor | title: Str     | pounds: Size | needs: Rod {
+  pym              | "Mr Pym"       | 0            | :mile
+  anning           | "Miss Anning"  | 90           | :mile
+  okoro            | "Mr Okoro"     | 150          | :half_mile
+  fry              | "Dr Fry"       | 220          | :quarter_mile
+  lal              | "Mrs Lal"      | 300          | :half_furlong
+  koch             | "Lt von Koch"  | 400          | :bolt
+  tallow           | "Widow Tallow" | 500          | :perch
+  benoit           | "Young Benoît" | 700          | :fathom
+}
+
+// Each piece of kit sets everyone's pace, in steps a minute.
+pub table Kit | title: Str          | pace: Size | pounds: Size | needs: Rod {
+  shoes       | "Town shoes"        | 90         | 0            | :mile
+  boots       | "Stout boots"       | 120        | 120          | :mile
+  tea         | "Flasks of tea"     | 180        | 180          | :half_mile
+  ropes       | "Ropes and ladders" | 300        | 280          | :half_furlong
+  mules       | "Pack mules"        | 480        | 400          | :bolt
+  boats       | "Jolly boats"       | 720        | 550          | :chain
+  counters    | "Clockwork tallies" | 1200       | 700          | :half_chain
+  goats       | "Trained goats"     | 2100       | 1100         | :fathom
+  steam       | "Steam dividers"    | 3600       | 1400         | :yard
+}
+
+pub table rod_pounds(rod: Rod) -> Size {
+  :league or :mile => 0
+  :half_mile       => 250
+  :quarter_mile    => 350
+  :furlong         => 450
+  :half_furlong    => 550
+  :bolt            => 700
+  :chain           => 900
+  :half_chain      => 1000
+  :perch           => 1200
+  :fathom          => 1500
+  :yard            => 2200
+  :foot            => 3000
+}
+
+// What the firm has bought: its shortest rod, its newest surveyor and its best kit.
+pub data Outfit { rod: Rod = :mile, surveyor: Surveyor = :pym, kit: Kit = :shoes }
+
+pub fn Outfit.has_rod(self, rod: Rod) -> Bool { rod.inches >= @rod.inches }
+pub fn Outfit.employs(self, surveyor: Surveyor) -> Bool { Int(surveyor) <= Int(@surveyor) }
+
+// The outfit with one more of this ware, or none if it has the last.
+pub fn Outfit.improved(self, ware: Ware) -> Outfit? {
+  // Buying one thing never takes another away.
+  claim if result is some(better) {
+    better.has_rod(@rod)
+      and better.employs(@surveyor)
+      and better.kit.pace >= @kit.pace
+      and better != self
+  }
+
+  match ware {
+    :rod => Outfit { ..self, rod: try @rod.next_shorter() }
+    :surveyor => Outfit { ..self, surveyor: try Surveyor.all.get(Int(@surveyor) + 1) }
+    :kit => Outfit { ..self, kit: try Kit.all.get(Int(@kit) + 1) }
+  }
+}
+
+pub fn Outfit.offer(self, ware: Ware) -> Offer? {
+  Outfit { rod, surveyor, kit } = try @improved(ware)
+  match ware {
+    :rod => Offer { title: rod.title, pounds: rod_pounds(rod), needs: @rod }
+    :surveyor => Offer { title: surveyor.title, pounds: surveyor.pounds, needs: surveyor.needs }
+    :kit => Offer { title: kit.title, pounds: kit.pounds, needs: kit.needs }
+  }
+}

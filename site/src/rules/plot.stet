@@ -1,0 +1,76 @@
+// The firm's work on one stretch of shore.
+import ./account { Account, Entry }
+import ./catalogue { Surveyor }
+import ./island { Stretch }
+import ./rods { Rod }
+import ./shore { last_mark }
+import ./survey { Walk, measure }
+
+// Effort is a pace in steps a minute, times the milliseconds spent at it.
+pub const effort_per_step = 60_000
+
+// A survey that has been begun. If its surveyor is recalled, the pegs stay in for the next one.
+pub data Job { walk: Walk, surveyor: Surveyor?, effort: Size = 0 }
+  where walk.peg.mark < last_mark and effort < effort_per_step
+
+// How far along the stretch it has come, from 0 to 1.
+pub fn Job.progress(self) -> F64 { F64(@walk.peg.mark) / F64(last_mark) }
+
+pub type Plot {
+  pub readonly stretch: Stretch,
+  pub readonly account: Account,
+  pub readonly job: Job?,
+}
+
+// The old chart was made with a rod a league long, and is the first record to beat.
+pub fn Plot.new(stretch: Stretch) -> Plot {
+  claim result.stretch == stretch and result.job is none and result.account.earned() == 0
+
+  Plot { stretch, account: Account(measure(stretch.shore(), :league)), job: none }
+}
+
+pub fn Plot.surveyor(self) -> Surveyor? { (try @job).surveyor }
+
+// Carries on from the last peg if that was made with this rod, and otherwise starts afresh.
+pub fn Plot.begin(edit self, rod: Rod, surveyor: Surveyor) {
+  if edit @job is some(job) and job.walk.rod == rod {
+    job.surveyor = surveyor
+  } else {
+    @job = Job { walk: Walk(@stretch.shore(), rod), surveyor }
+  }
+}
+
+pub fn Plot.recall(edit self) {
+  if edit @job is some(job) { job.surveyor = none }
+}
+
+// Has the surveyor spend some effort. If that finishes the survey, it's filed and the job ends.
+pub fn Plot.work(edit self, effort: Size) -> Entry? {
+  claim @stretch == old @stretch
+
+  // Only a finished survey is paid for, and only for its excess.
+  claim if result is some(entry) {
+    @job is none
+      and entry.pay == max(0, entry.report.inches() - old @account.record)
+      and @account.earned() == old @account.earned() + entry.pay
+  } else {
+    identical(@account, old @account) and @surveyor() == old @surveyor()
+  }
+
+  job = try @job
+  surveyor = try job.surveyor
+  shore = @stretch.shore()
+  total = job.effort + effort
+  var walk = job.walk
+  for _ in 0..total / effort_per_step {
+    invariant walk.peg.mark < last_mark
+
+    if walk.step(shore) is some(report) {
+      @job = none
+      return @account.file(report)
+    }
+  }
+
+  @job = Job { walk, surveyor, effort: total % effort_per_step }
+  none
+}
