@@ -1,0 +1,117 @@
+// The surveying firm, which is the whole state of a game.
+import ./account { Entry }
+import ./catalogue { Outfit, Surveyor, Ware }
+import ./island { Stretch, stretch_count }
+import ./money { pound }
+import ./plot { Plot }
+import ./rods { Rod }
+
+pub type Firm {
+  pub readonly plots: List<Plot>,
+  pub readonly outfit: Outfit = Outfit {},
+  pub readonly purse: Int = 0,
+  pub readonly spent: Int = 0,
+}
+  claim @plots.size == stretch_count
+  claim every i, plot in @plots { Int(plot.stretch) == i }
+  // Every farthing came from an inch of new coast, and the firm is never in debt.
+  claim @purse + @spent == @plots.sum(plot => plot.account.earned())
+  claim @purse >= 0 and @spent >= 0
+  // Whoever is out on the shore has been hired, and isn't in two places at once.
+  claim every plot in @plots {
+    if plot.surveyor() is some(who) { @outfit.employs(who) }
+  }
+  claim every i, one in @plots {
+    every j, other in @plots {
+      i == j or one.surveyor() is none or one.surveyor() != other.surveyor()
+    }
+  }
+  // Every survey that's under way is with a rod that the firm owns.
+  claim every plot in @plots {
+    if plot.job is some(job) { @outfit.has_rod(job.walk.rod) }
+  }
+
+pub fn Firm.new() -> Firm { Firm { plots: Stretch.all.map(stretch => Plot(stretch)) } }
+
+pub fn Firm.plot(self, stretch: Stretch) -> read Plot { @plots[Int(stretch)] }
+
+// The length of the whole coast, in inches, by each stretch's record.
+pub fn Firm.coast(self) -> Int { @plots.sum(plot => plot.account.record) }
+
+pub fn Firm.idle_surveyors(self) -> List<Surveyor> {
+  Surveyor.all.filter(who => @outfit.employs(who) and @plots.all(plot => plot.surveyor() != who))
+}
+
+pub type Obstacle = being_surveyed | no_such_rod | already_measured | nobody_idle
+
+// What stops this survey from being ordered, if anything does.
+pub fn Firm.obstacle(self, stretch: Stretch, rod: Rod) -> Obstacle? {
+  plot = @plot(stretch)
+  if plot.surveyor() is not none { return :being_surveyed }
+  if not @outfit.has_rod(rod) { return :no_such_rod }
+  if plot.account.has_used(rod) { return :already_measured }
+  if @idle_surveyors().is_empty() { return :nobody_idle }
+  none
+}
+
+// Sends out the first idle surveyor, unless there's an obstacle.
+pub fn Firm.send(edit self, stretch: Stretch, rod: Rod) -> Bool {
+  claim result == (old @obstacle(stretch, rod) is none)
+  claim if not result { identical(self, old self) }
+  claim @purse == old @purse and @coast() == old @coast()
+
+  if @obstacle(stretch, rod) is not none { return false }
+  @plots[Int(stretch)].begin(rod, @idle_surveyors()[0])
+  true
+}
+
+pub fn Firm.recall(edit self, stretch: Stretch) {
+  claim @purse == old @purse and @coast() == old @coast()
+
+  @plots[Int(stretch)].recall()
+}
+
+pub fn Firm.can_buy(self, ware: Ware) -> Bool {
+  offer = @outfit.offer(ware) else return false
+  @outfit.has_rod(offer.needs) and offer.pounds * pound <= @purse
+}
+
+pub fn Firm.buy(edit self, ware: Ware) -> Bool {
+  claim result == old @can_buy(ware)
+  claim if result {
+    old @outfit.improved(ware) == @outfit
+      and old @outfit.offer(ware) is some(offer)
+      and @purse == old @purse - offer.pounds * pound
+  } else {
+    identical(self, old self)
+  }
+
+  if not @can_buy(ware) { return false }
+  offer = @outfit.offer(ware) else return false
+  @outfit = @outfit.improved(ware) else return false
+  @purse -= offer.pounds * pound
+  @spent += offer.pounds * pound
+  true
+}
+
+pub data Payment { stretch: Stretch, entry: Entry }
+
+// Has everyone work for a while, and banks the pay for the surveys that they finish.
+pub fn Firm.work(edit self, milliseconds: u32) -> List<Payment> {
+  var payments = List<Payment>()
+  for stretch in Stretch.all {
+    if @work_on(stretch, milliseconds) is some(entry) { payments.push(Payment { stretch, entry }) }
+  }
+
+  payments
+}
+
+fn Firm.work_on(edit self, stretch: Stretch, milliseconds: u32) -> Entry? {
+  // The purse grows by just what the coast does.
+  claim @purse - old @purse == @coast() - old @coast()
+  claim @purse - old @purse == (result?.pay else 0)
+
+  entry = try @plots[Int(stretch)].work(Int(milliseconds) * @outfit.kit.pace)
+  @purse += entry.pay
+  entry
+}

@@ -1,0 +1,87 @@
+import ./survey { measure }
+
+// Surveys every stretch with the firm's shortest rod, one after another.
+fn survey_all(edit firm: Firm) {
+  for stretch in Stretch.all {
+    expect firm.send(stretch, firm.outfit.rod)
+    while firm.work(3_600_000).is_empty() {}
+  }
+}
+
+test "a new firm has one surveyor, a mile rod and no money" {
+  firm = Firm()
+  expect firm.purse == 0 and firm.idle_surveyors() == [:pym] and firm.outfit.rod == :mile
+  expect firm.coast() == 3_602_590
+}
+
+test "a survey takes its steps at the firm's pace, and then frees its surveyor" {
+  var firm = Firm()
+  expect firm.send(:teeth, :mile)
+
+  // Nine steps and the gap, at 90 a minute, take six and two thirds seconds.
+  expect firm.work(6666).is_empty() and firm.idle_surveyors().is_empty()
+  expect firm.work(1).map(payment => (payment.stretch, payment.entry.pay)) == [(:teeth, 214_006)]
+  expect firm.purse == 214_006 and firm.idle_surveyors() == [:pym]
+}
+
+test "an order that makes no sense is refused" {
+  var firm = Firm()
+  expect firm.obstacle(:teeth, :half_mile) == Obstacle.no_such_rod
+  expect firm.obstacle(:teeth, :league) == Obstacle.already_measured
+  expect firm.send(:teeth, :mile)
+  expect firm.obstacle(:teeth, :mile) == Obstacle.being_surveyed
+  expect firm.obstacle(:loch, :mile) == Obstacle.nobody_idle
+  _ = firm.work(60_000)
+  expect firm.obstacle(:teeth, :mile) == Obstacle.already_measured
+}
+
+test "a thing is sold only for its price, and only with the rod that it needs" {
+  var firm = Firm()
+  expect not firm.buy(:surveyor)
+  survey_all(edit firm)
+  purse = firm.purse
+  expect firm.buy(:surveyor) and firm.purse == purse - 90 * 960
+  expect firm.idle_surveyors() == [:pym, :anning]
+  expect not firm.buy(:surveyor)
+  expect firm.buy(:rod) and firm.buy(:surveyor)
+}
+
+// Spending as much as possible before each rod is the worst case, since what a stretch has paid
+// depends only on its record.
+test "a firm that buys everything on sale can still afford each next rod" {
+  set_time_limit(120s)
+  var firm = Firm()
+  while firm.outfit.rod != :foot {
+    survey_all(edit firm)
+    for ware in Ware.all {
+      if ware == :rod { continue }
+      while firm.outfit.offer(ware) is some(offer) and firm.outfit.has_rod(offer.needs) {
+        expect firm.buy(ware)
+      }
+    }
+
+    expect firm.buy(:rod)
+  }
+
+  expect Ware.all.all(ware => firm.outfit.offer(ware) is none)
+}
+
+type Order = send(Stretch) | recall(Stretch) | buy(Ware) | wait(u16)
+
+test "whatever is ordered, each report is the stretch's true measure" (orders: List<Order>) {
+  var firm = Firm()
+  for order in orders {
+    match order {
+      :send(stretch) => _ = firm.send(stretch, firm.outfit.rod)
+      :recall(stretch) => firm.recall(stretch)
+      :buy(ware) => _ = firm.buy(ware)
+      :wait(milliseconds) => _ = firm.work(milliseconds)
+    }
+  }
+
+  for plot in firm.plots {
+    for entry in plot.account.entries {
+      expect entry.report == measure(plot.stretch.shore(), entry.report.rod)
+    }
+  }
+}
