@@ -4,7 +4,7 @@
 // rod. That way no spending spree can leave the firm short of the next one, as firm.tests checks.
 import ./rods { Rod }
 
-pub type Ware = rod | surveyor | kit
+pub type Ware = rod | surveyor | kit | clerk
 pub data Offer { title: Str, pounds: Size, needs: Rod }
 
 // The firm starts with the first of these, and hires the rest in order.
@@ -48,7 +48,12 @@ pub table rod_pounds(rod: Rod) -> Size {
 }
 
 // What the firm has bought: its shortest rod, its newest surveyor and its best kit.
-pub data Outfit { rod: Rod = :mile, surveyor: Surveyor = :pym, kit: Kit = :shoes }
+pub data Outfit {
+  rod: Rod = :mile,
+  surveyor: Surveyor = :pym,
+  kit: Kit = :shoes,
+  has_clerk: Bool = false,
+}
 
 pub fn Outfit.has_rod(self, rod: Rod) -> Bool { rod.inches >= @rod.inches }
 pub fn Outfit.employs(self, surveyor: Surveyor) -> Bool { Int(surveyor) <= Int(@surveyor) }
@@ -60,6 +65,7 @@ pub fn Outfit.improved(self, ware: Ware) -> Outfit? {
     better.has_rod(@rod)
       and better.employs(@surveyor)
       and better.kit.pace >= @kit.pace
+      and (better.has_clerk or not @has_clerk)
       and better != self
   }
 
@@ -67,14 +73,16 @@ pub fn Outfit.improved(self, ware: Ware) -> Outfit? {
     :rod => Outfit { ..self, rod: try @rod.next_shorter() }
     :surveyor => Outfit { ..self, surveyor: try Surveyor.all.get(Int(@surveyor) + 1) }
     :kit => Outfit { ..self, kit: try Kit.all.get(Int(@kit) + 1) }
+    :clerk => if @has_clerk { none } else { Outfit { ..self, has_clerk: true } }
   }
 }
 
 pub fn Outfit.offer(self, ware: Ware) -> Offer? {
-  Outfit { rod, surveyor, kit } = try @improved(ware)
+  Outfit { rod, surveyor, kit, .. } = try @improved(ware)
   match ware {
     :rod => Offer { title: rod.title, pounds: rod_pounds(rod), needs: @rod }
     :surveyor => Offer { title: surveyor.title, pounds: surveyor.pounds, needs: surveyor.needs }
     :kit => Offer { title: kit.title, pounds: kit.pounds, needs: kit.needs }
+    :clerk => Offer { title: "Chief clerk", pounds: 300, needs: :furlong }
   }
 }

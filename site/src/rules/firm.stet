@@ -1,4 +1,4 @@
-// The surveying firm, which is the whole state of a game.
+// The surveying firm: its stretches, its people and its money.
 import ./account { Entry }
 import ./catalogue { Outfit, Surveyor, Ware }
 import ./island { Stretch, stretch_count }
@@ -40,6 +40,11 @@ pub fn Firm.coast(self) -> Int { @plots.sum(plot => plot.account.record) }
 
 pub fn Firm.idle_surveyors(self) -> List<Surveyor> {
   Surveyor.all.filter(who => @outfit.employs(who) and @plots.all(plot => plot.surveyor() != who))
+}
+
+// How fast everyone who's out is working, all together.
+pub fn Firm.steps_a_minute(self) -> Int {
+  @plots.count(plot => plot.surveyor() is not none) * @outfit.kit.pace
 }
 
 pub type Obstacle = being_surveyed | no_such_rod | already_measured | nobody_idle

@@ -1,12 +1,5 @@
+import ./helpers { survey_all }
 import ./survey { measure }
-
-// Surveys every stretch with the firm's shortest rod, one after another.
-fn survey_all(edit firm: Firm) {
-  for stretch in Stretch.all {
-    expect firm.send(stretch, firm.outfit.rod)
-    while firm.work(3_600_000).is_empty() {}
-  }
-}
 
 test "a new firm has one surveyor, a mile rod and no money" {
   firm = Firm()

@@ -1,0 +1,49 @@
+import ./helpers { firm_with }
+import ./island { Stretch }
+
+const with_clerk = firm_with(:furlong)
+
+fn manned(game: Game) -> List<Stretch> {
+  Stretch.all.filter(stretch => game.firm.plot(stretch).surveyor() is not none)
+}
+
+test "how the time is cut up makes no difference" (pauses: List<u16>, most_steps: u8) {
+  var watched = Game { firm: with_clerk }, away = Game { firm: with_clerk }, now = 0
+  for pause in pauses {
+    now += Int(pause) / 4
+    while watched.clock < now { _ = watched.run_until(now, most_steps: Int(most_steps) + 1) }
+  }
+
+  _ = away.run_until(now)
+  expect watched == away
+}
+
+test "the clerk sends everyone to the steepest graphs, and on until the rod is used up" {
+  var game = Game { firm: with_clerk }
+  _ = game.run_until(1000)
+
+  // Since the mile rod these have grown by 56, 44, 38 and 40 percent, and Gannet Cliffs by 37.
+  expect manned(game) == [:teeth, :loch, :wreckers, :stair]
+  expect game.run_until(10 * 365 * 86_400_000).size == 10
+  expect game.firm.plots.all(plot => plot.account.has_used(:furlong))
+}
+
+test "the clerk leaves a recalled survey alone" {
+  var game = Game { firm: with_clerk }
+  _ = game.run_until(5000)
+  game.firm.recall(:teeth)
+  job = copy game.firm.plot(:teeth).job
+  expect game.run_until(3_600_000).size == 9 and game.firm.plot(:teeth).job == job
+}
+
+test "nobody is sent without a clerk on duty" {
+  var off_duty = Game { firm: with_clerk, is_clerk_on_duty: false }, unhired = Game {}
+  expect off_duty.run_until(3_600_000).is_empty() and unhired.run_until(3_600_000).is_empty()
+}
+
+test "work goes on after the clock is set back" {
+  var game = Game { clock: 1_000_000 }
+  expect game.firm.send(:teeth, :mile)
+  expect game.run_until(5000).is_empty() and game.run_until(11_000).is_empty()
+  expect game.run_until(12_000).size == 1
+}

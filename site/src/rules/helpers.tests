@@ -1,0 +1,23 @@
+import ./firm { Firm }
+import ./island { Stretch }
+import ./rods { Rod }
+
+// Surveys every stretch with the firm's shortest rod, one after another.
+pub fn survey_all(edit firm: Firm) {
+  for stretch in Stretch.all {
+    if not firm.send(stretch, firm.outfit.rod) { panic("nobody was sent") }
+    while firm.work(3_600_000).is_empty() {}
+  }
+}
+
+// A firm that has just bought this rod, having used all the others and bought all else on sale.
+pub fn firm_with(rod: Rod) -> Firm {
+  var firm = Firm()
+  while firm.outfit.rod != rod {
+    survey_all(edit firm)
+    if not firm.buy(:rod) { panic("the next rod is too dear") }
+    while firm.buy(:clerk) or firm.buy(:surveyor) or firm.buy(:kit) {}
+  }
+
+  firm
+}
