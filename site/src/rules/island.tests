@@ -1,5 +1,4 @@
 import ./geometry { Disc }
-import ./shore { Corner }
 
 const everywhere = Disc { center: Point { x: 0.0, y: 0.0 }, radius: F64(100 * mile) }
 

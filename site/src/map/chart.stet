@@ -1,0 +1,57 @@
+// The map: its canvas, its gestures and its frames.
+import browser
+import extra/gestures
+import extra/zoomable/buttons { Buttons }
+import ./backdrop { Backdrop }
+import ./camera { closest_scale, widest_scale }
+import ./ink
+import ./lens
+
+pub view Chart() {
+  var pointers = gestures.Pointers.new()
+
+  <section class="chart" aria-label="Chart">
+    <canvas
+      tabindex="0"
+      role="img"
+      aria-label="Chart of the island. The arrow keys move it, and plus and minus zoom."
+      on.mount={await animate(element)}
+      on.pointerdown={@pointers.press(event)}
+      on.pointermove={if @pointers.move(event) is some(motion) { lens.follow(motion) }}
+      on.pointerup={@pointers.lift(event)}
+      on.pointercancel={@pointers.cancel(event)}
+      on.wheel.prevent={lens.follow(gestures.wheel(event, always_zooms: true))}
+      on.keydown={press_key(event)}
+    ></canvas>
+    <Buttons
+      can_zoom_in={lens.camera.scale < closest_scale}
+      can_zoom_out={lens.camera.scale > widest_scale}
+      on.zoom={lens.zoom(value)}
+    />
+  </section>
+}
+
+fn press_key(event: KeyEvent) {
+  motion = gestures.key(event, lens.camera.width, lens.camera.height) else return
+  event.prevent_default()
+  lens.follow(motion)
+}
+
+fn animate(canvas: HTMLCanvasElement) {
+  var backdrop = Backdrop()
+  var last_frame = await Window.next_frame()
+  loop {
+    now = await Window.next_frame()
+    lens.resize(F64(max(1, canvas.client_width)), F64(max(1, canvas.client_height)))
+    lens.advance(min(now - last_frame, 250.0) / 1000.0)
+    last_frame = now
+    draw(canvas, edit backdrop)
+  }
+}
+
+fn draw(canvas: HTMLCanvasElement, edit backdrop: Backdrop) {
+  camera = lens.camera
+  density = min(window.device_pixel_ratio, 2.0)
+  pen = ink.fresh_pen(canvas, camera.width, camera.height, density) else return
+  backdrop.draw(pen, camera, density)
+}

@@ -1,0 +1,40 @@
+// The coast as a camera sees it, in pixels.
+import ../rules/geometry { Point }
+import ../rules/island { Stretch }
+import ./camera { Camera }
+
+// Wide strokes reach the screen from shore that's this many pixels outside it.
+const margin = 90.0
+
+// One stretch, from end to end, with corners at most `detail` pixels apart where it shows.
+pub fn shoreline(stretch: Stretch, camera: Camera, detail: F64) -> List<Point> {
+  shore = stretch.shore()
+  corners = shore.outline(camera.window(margin: margin), detail / camera.scale)
+  var pixels = corners.map(corner => camera.to_screen(corner.point))
+  pixels.push(camera.to_screen(shore.to))
+  pixels
+}
+
+// The whole way round.
+pub fn coastline(camera: Camera, detail: F64) -> List<Point> {
+  Stretch.all.flat_map(stretch => shoreline(stretch, camera, detail))
+}
+
+pub fn distance_to_line(line: [Point], pixel: Point) -> F64 {
+  var nearest = F64.infinity()
+  for corner in line { nearest = min(nearest, corner.distance_to(pixel)) }
+  nearest
+}
+
+// The stretch that passes nearest to a pixel, if one is within `reach` pixels of it.
+pub fn stretch_near(camera: Camera, pixel: Point, reach: F64) -> Stretch? {
+  distances = Stretch.all.map(it => (distance_to_line(shoreline(it, camera, 8.0), pixel), it))
+  (distance, stretch) = try distances.min_by(pair => pair.0)
+  if distance <= reach { stretch } else { none }
+}
+
+// The corner of the shore that's nearest the middle of the screen, as a point on the island.
+pub fn nearest_shore(camera: Camera) -> Point {
+  nearest = coastline(camera, 8.0).min_by(pixel => pixel.distance_to(camera.middle()))
+  camera.to_island(nearest else panic("the coast has no corners"))
+}

@@ -1,0 +1,42 @@
+// The chart's colors, and a few ways of putting them on a canvas.
+import browser
+import ../rules/geometry { Point }
+
+pub type Pen = CanvasRenderingContext2D
+
+pub const sepia = "#3b3024"
+pub const paper = "#f1e6c6"
+pub const sea = "#a9c9c6"
+
+pub fn path_through(pixels: [Point]) -> Path2D {
+  path = Path2D()
+  for pixel in pixels { path.line_to(pixel.x, pixel.y) }
+  path
+}
+
+pub fn stroke(pen: Pen, path: Path2D, color: Str, width: F64) {
+  pen.stroke_style = color
+  pen.line_width = width
+  pen.stroke(path)
+}
+
+pub fn fill(pen: Pen, path: Path2D, color: Str) {
+  pen.fill_style = color
+  pen.fill(path)
+}
+
+// Sizes a canvas to so many CSS pixels, and gives a pen that draws in those.
+pub fn fresh_pen(canvas: HTMLCanvasElement, width: F64, height: F64, density: F64) -> Pen? {
+  across = (width * density).round().to_int_clamped(1, 16_000)
+  down = (height * density).round().to_int_clamped(1, 16_000)
+  if canvas.width != across or canvas.height != down {
+    canvas.width = across
+    canvas.height = down
+  }
+
+  pen = try canvas.get_context("2d")
+  pen.set_transform(density, 0, 0, density, 0, 0)
+  pen.line_join = :round
+  pen.line_cap = :round
+  pen
+}
