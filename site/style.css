@@ -32,10 +32,11 @@ body {
   height: 100dvh;
 }
 
-.desk > main { display: grid }
-
-.masthead {
-  padding: 0.5rem 1rem;
-  background: var(--navy);
-  color: var(--vellum);
+.desk > main {
+  display: grid;
+  grid-template:
+    "stretches chart panel" minmax(0, 1fr)
+    "stretches shop  panel" auto
+    / 19.5rem minmax(0, 1fr) 21rem;
+  padding: 0;
 }

@@ -1,8 +1,13 @@
+import ./desk/masthead { Masthead }
+import ./desk/stretches { StretchList }
 import ./map/chart { Chart }
 
 view Page() {
   <div class="desk light">
-    <header class="masthead"><h1>"Paid by the Mile"</h1></header>
-    <main><Chart/></main>
+    <Masthead/>
+    <main>
+      <Chart/>
+      <StretchList/>
+    </main>
   </div>
 }

@@ -1,21 +1,21 @@
-import test_tabs { BrowserTab, TestColor, css, open_tab, wait }
+import test_tabs { css, wait }
+import ./helpers { figure, open_game }
 
 with test_tabs
 
-const paper = TestColor { r: 241, g: 230, b: 198, a: 255 }
-const sea = TestColor { r: 169, g: 201, b: 198, a: 255 }
+test "a first survey pays for its excess when it ends, and frees the surveyor" {
+  tab = open_game()
+  expect figure(tab, "#coast") == "56.86 mi" and figure(tab, "#purse") == "£0"
+  tab.click("Send to The Teeth")
+  wait(5s)
+  expect figure(tab, "#row-teeth small") == "Mr Pym, step 7"
+  expect figure(tab, "#idle") == "0 of 1" and figure(tab, "#purse") == "£0"
+  expect tab.is_disabled("Send to Long Strand")
+  wait(2s)
 
-test "the chart opens on land with sea around it, and can be dragged" {
-  tab = open_tab("/")
-  wait(3s)
-  canvas = css("canvas")
-  box = tab.bounding_box(canvas)
-  (x, y) = (box.width / 2.0, box.height / 2.0)
-  expect tab.color_at(canvas, x, y) == paper and tab.color_at(canvas, 20.0, y) == sea
-  tab.point_at(canvas, x, y)
-  tab.pointer_down()
-  tab.point_at(canvas, x - 330.0, y - 250.0)
-  tab.pointer_up()
-  wait(1s)
-  expect tab.color_at(canvas, x, y) == sea and tab.color_at(canvas, x - 330.0, y - 250.0) == paper
+  // The stretch has grown from 414,370 inches to 628,376, at a farthing each.
+  expect figure(tab, "#purse") == "£222 18s 5½d" and figure(tab, "#coast") == "60.24 mi"
+  expect figure(tab, "#row-teeth .record") == "9.92 mi" and figure(tab, "#idle") == "1 of 1"
+  expect figure(tab, "#row-teeth small") == "Needs a shorter rod"
+  expect tab.is_disabled("Send to The Teeth") and tab.is_enabled("Send to Long Strand")
 }

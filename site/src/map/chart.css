@@ -1,4 +1,5 @@
 .chart {
+  grid-area: chart;
   position: relative;
   min-height: 0;
   overflow: hidden;

@@ -1,0 +1,27 @@
+header {
+  display: flex;
+  flex-wrap: wrap;
+  align-items: center;
+  gap: 0.3rem 2rem;
+  padding: 0.5rem 1rem;
+  border-bottom: 3px double var(--gold);
+  background: var(--navy);
+  color: var(--vellum);
+}
+
+hgroup { flex: 1; margin: 0; white-space: nowrap }
+h1 { margin: 0; font-size: 1.5rem; font-variant: small-caps; letter-spacing: 0.03em; line-height: 1.1 }
+hgroup p { margin: 0; color: #c5d3dc; font-size: 0.875rem; font-style: italic }
+
+dl { display: flex; gap: 2rem; margin: 0 }
+dl > div { display: block }
+dt { color: #c5d3dc; font-size: 0.7rem; letter-spacing: 0.1em; text-transform: uppercase }
+dd { margin: 0; font-size: 1.5rem; line-height: 1.1; white-space: nowrap }
+#purse { min-width: 8rem; color: var(--gold); font-weight: bold }
+#purse small { color: inherit; font-size: 0.875rem; font-weight: normal }
+
+@media (max-width: 46rem) {
+  dl { justify-content: space-between; gap: 0.75rem; width: 100% }
+  dd { font-size: 1.25rem }
+  #purse { min-width: 0 }
+}

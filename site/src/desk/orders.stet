@@ -1,0 +1,18 @@
+// What the desk's buttons do. Each gives an order, or turns the chart, or both.
+import ../map/lens
+import ../office
+import ../rules/island { Stretch }
+import ../rules/plot { Plot }
+import ../rules/rods { Rod }
+
+pub fn visit(stretch: Stretch) {
+  office.select(stretch)
+  lens.look_at(:stretch(stretch))
+}
+
+pub fn send(stretch: Stretch, rod: Rod) {
+  if office.send(stretch, rod) { visit(stretch) }
+}
+
+// A survey that's been begun is carried on, unless the player chooses another rod.
+pub fn usual_rod(plot: Plot, shortest: Rod) -> Rod { plot.job?.walk.rod else shortest }

@@ -1,0 +1,55 @@
+.stretches {
+  grid-area: stretches;
+  overflow-y: auto;
+  border-right: 1px solid var(--rule);
+}
+
+ul {
+  display: grid;
+  grid-auto-rows: minmax(3.5rem, 1fr);
+  min-height: 100%;
+  margin: 0;
+  padding: 0;
+  list-style: none;
+}
+
+li {
+  position: relative;
+  display: grid;
+  grid-template-columns: minmax(0, 1fr) auto;
+  align-items: center;
+  gap: 0.5rem;
+  margin: 0;
+  padding: 0 0.6rem 0 0.75rem;
+  border-bottom: 1px solid var(--rule);
+}
+
+li:hover { background: #f6eed5 }
+li.selected { background: var(--paper); box-shadow: inset 4px 0 var(--red) }
+
+.about {
+  display: grid;
+  grid-template-columns: minmax(0, 1fr) auto;
+  align-content: center;
+  align-items: baseline;
+  gap: 0 0.4rem;
+  height: 100%;
+  padding: 0;
+  background: none;
+  line-height: 1.3;
+  text-align: left;
+  white-space: nowrap;
+}
+
+.about small { grid-column: 1 / -1; color: var(--faded); font-size: 0.875rem }
+.record { font-size: 0.875rem }
+
+.progress {
+  position: absolute;
+  inset: auto auto -1px 0;
+  height: 4px;
+  background: var(--red);
+}
+
+.send:enabled { border-color: var(--navy); background: var(--navy); color: var(--vellum) }
+.send.spent { opacity: 0.15 }

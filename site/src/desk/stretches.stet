@@ -1,0 +1,61 @@
+// The list of stretches, for comparing them and sending people out quickly.
+import ../office
+import ../rules/catalogue { Outfit }
+import ../rules/island { Stretch }
+import ../rules/plot { Plot }
+import ../words
+import ./orders
+import ./prospect { prospect }
+
+pub view StretchList() {
+  <section class="stretches" aria-label="Stretches of shore">
+    <ul>
+      for stretch in Stretch.all { <StretchRow plot={office.firm.plot(stretch)}/> }
+    </ul>
+  </section>
+}
+
+view StretchRow(plot: Plot) {
+  live stretch = plot.stretch
+  live rod = orders.usual_rod(plot, office.firm.outfit.rod)
+  live obstacle = office.firm.obstacle(@stretch, @rod)
+
+  <li id="row-{@stretch.name}" class.selected={office.selected == @stretch}>
+    <button
+      class="plain about"
+      aria-label={@stretch.title}
+      aria-pressed={office.selected == @stretch}
+      on.click={orders.visit(@stretch)}
+    >
+      <strong>{@stretch.title}</strong>
+      <span class="record">{words.miles(plot.account.record)}</span>
+      <small>{status(plot, office.firm.outfit)}</small>
+    </button>
+    if plot.job is some(job) {
+      <div class="progress" style.width="{100.0 * job.progress()}%"></div>
+    }
+    <button
+      class="small send"
+      class.spent={@obstacle is some(:being_surveyed | :already_measured)}
+      aria-label="Send to {@stretch.title}"
+      disabled={@obstacle is not none}
+      on.click={orders.send(@stretch, @rod)}
+    >
+      "Send"
+    </button>
+  </li>
+}
+
+fn status(plot: Plot, outfit: Outfit) -> Text {
+  if plot.job is some(job) {
+    who = job.surveyor?.title else "Called off"
+    return "{who}, step {Int(job.walk.steps).with_commas()}"
+  }
+
+  if plot.account.has_used(outfit.rod) {
+    return if outfit.rod == :foot { "Measured to the foot" } else { "Needs a shorter rod" }
+  }
+
+  guess = prospect(plot, outfit.rod, outfit.kit.pace) else return "Not yet surveyed"
+  "About {guess}"
+}

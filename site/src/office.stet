@@ -1,0 +1,29 @@
+// The game that's being played, and the orders that the page can give it.
+import ./rules/game { Game }
+import ./rules/island { Stretch }
+import ./rules/rods { Rod }
+
+// After time away there may be millions of steps to work through, so they're spread over frames.
+const steps_per_frame = 6000
+
+var game = Game { clock: now() }
+
+pub live firm = @game.firm
+pub var selected = Stretch.teeth
+
+fn now() -> SafeInt {
+  SafeInt.of(Clock.now().ms()) else panic("the clock is out of range")
+}
+
+task keep_time {
+  loop {
+    _ = await Window.next_frame()
+    _ = @game.run_until(now(), most_steps: steps_per_frame)
+  }
+}
+
+pub fn select(stretch: Stretch) { @selected = stretch }
+
+pub fn send(stretch: Stretch, rod: Rod) -> Bool { @game.firm.send(stretch, rod) }
+
+pub fn recall(stretch: Stretch) { @game.firm.recall(stretch) }
