@@ -1,4 +1,5 @@
 import ./desk/masthead { Masthead }
+import ./desk/panel { Panel }
 import ./desk/stretches { StretchList }
 import ./map/chart { Chart }
 
@@ -8,6 +9,7 @@ view Page() {
     <main>
       <Chart/>
       <StretchList/>
+      <Panel/>
     </main>
   </div>
 }

@@ -1,0 +1,113 @@
+// All about the selected stretch: its record, the survey that's under way, and the next one.
+import ../lore
+import ../office
+import ../rules/account { Entry }
+import ../rules/plot { Job, Plot }
+import ../rules/rods { Rod }
+import ../words
+import ./orders
+import ./prospect { prospect }
+
+pub view Panel() {
+  live plot = office.firm.plot(office.selected)
+
+  <section class="panel" aria-label="Selected stretch" tabindex="-1">
+    <hgroup>
+      <h2>{office.selected.title}</h2>
+      <p>{lore.pilot_note(office.selected)}</p>
+    </hgroup>
+    if @plot.job is some(job) and job.surveyor is some(surveyor) {
+      <UnderWay plot={@plot} job={job} who={surveyor.title}/>
+    } else {
+      // The choice of rod starts over when there's reason to think again.
+      <NextSurvey key={"{office.selected.name} {office.firm.outfit.rod.name}"} plot={@plot}/>
+    }
+    if @plot.account.entries.last() is some(entry) {
+      <LatestReport entry={entry} record={@plot.account.record}/>
+    } else {
+      <p class="hint">
+        "The old chart, made with a league rod, gives {words.miles(@plot.account.record)}. "
+        "You're paid for every inch beyond that."
+      </p>
+    }
+  </section>
+}
+
+view UnderWay(plot: Plot, job: Job, who: Str) {
+  live rod = job.walk.rod
+  live steps = Int(job.walk.steps)
+
+  <div class="work" id="under-way">
+    <h3>"{who}, with the {@rod.title} rod"</h3>
+    <progress aria-label="Shore covered" value={job.progress()} max="1"></progress>
+    <p class="tally">
+      "{@steps.with_noun("step")} × {@rod.short_title} = {words.miles(@steps * @rod.inches)} so far"
+    </p>
+    <div class="row">
+      <button class="small" on.click={orders.visit(plot.stretch)}>"Watch"</button>
+      <button class="small" on.click={office.recall(plot.stretch)}>"Recall"</button>
+    </div>
+  </div>
+}
+
+view NextSurvey(plot: Plot) {
+  var choice: Rod? = none
+  live outfit = office.firm.outfit
+  live rod = @choice else orders.usual_rod(plot, @outfit.rod)
+  live obstacle = office.firm.obstacle(plot.stretch, @rod)
+
+  <form class="work" on.submit={orders.send(plot.stretch, @rod)}>
+    <div class="order">
+      <select aria-label="Rod" value={@rod} on.change={@choice = value}>
+        for owned in Rod.all.reversed() if owned != :league and @outfit.has_rod(owned) {
+          <option value={owned.name}>
+            "{owned.title} rod{if plot.account.has_used(owned) { " ✓" } else { "" }}"
+          </option>
+        }
+      </select>
+      <button class="primary" disabled={@obstacle is not none}>
+        if plot.job?.walk.rod == @rod { "Carry on" } else { "Survey it" }
+      </button>
+    </div>
+    <p id="advice">{advice(plot, @rod, @outfit.kit.pace)}</p>
+    if plot.job is some(job) and job.walk.rod != @rod {
+      <p class="warning" id="caution">
+        "This pulls up the pegs of the unfinished {job.walk.rod.title} survey."
+      </p>
+    }
+    if @obstacle is some(:nobody_idle) {
+      <p class="hint">"Everyone is out. Wait, recall someone or hire another."</p>
+    }
+  </form>
+}
+
+fn advice(plot: Plot, rod: Rod, pace: Int) -> Text {
+  if plot.account.has_used(rod) { return "This rod has found all that it can here." }
+  guess = prospect(plot, rod, pace) else return "One survey will show which way the graph goes."
+  "The graph suggests about {guess}."
+}
+
+// The arithmetic of a report, set out as a clerk would.
+view LatestReport(entry: Entry, record: Int) {
+  live report = entry.report
+
+  <div class="report">
+    <h3>"Latest report"</h3>
+    <dl id="report">
+      <dt>"{Int(@report.steps).with_noun("step")} × {@report.rod.short_title}"</dt>
+      <dd>{words.exact_length(@report.inches() - @report.gap)}</dd>
+      <dt>"Final gap"</dt>
+      <dd>"+ {words.exact_length(@report.gap)}"</dd>
+      <dt class="total">"Length"</dt>
+      <dd class="total">{words.exact_length(@report.inches())}</dd>
+      <dt>"Record before"</dt>
+      <dd>"− {words.exact_length(record - entry.pay)}"</dd>
+      <dt class="total">"New coast"</dt>
+      <dd class="total">
+        if entry.pay > 0 { {words.exact_length(entry.pay)} } else { "none" }
+      </dd>
+      <dt class="pay">"Paid"</dt>
+      <dd class="pay">{words.money(entry.pay)}</dd>
+    </dl>
+  </div>
+}
