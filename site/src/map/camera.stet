@@ -65,9 +65,14 @@ pub fn Camera.glide(edit self, shot: Shot, seconds: F64) {
   away = @center.distance_to(shot.center)
   scale = max(widest_scale, min(shot.scale, 0.5 * side / (away + 1.0)))
   doublings = (scale / @scale).log2()
-  if away * @scale < 0.5 and (shot.scale / @scale).log2().abs() < 0.01 { return @jump(shot) }
+  ease = 1.0 - (-4.0 * seconds).exp()
+  @scale = if doublings.abs() < 0.01 {
+    scale
+  } else {
+    @scale * (doublings.clamp(-2.0, 1.5) * ease).exp2()
+  }
 
-  ease = 1.0 - (-5.0 * seconds).exp()
-  @scale *= (doublings.clamp(-2.0, 1.5) * ease).exp2()
-  @center = @center.toward(shot.center, ease * min(1.0, 0.6 * side / (away * @scale + 1.0)))
+  pixels_away = away * @scale
+  share = ease * min(1.0, 0.6 * side / (pixels_away + 1.0))
+  @center = if pixels_away < 0.5 { shot.center } else { @center.toward(shot.center, share) }
 }

@@ -2,10 +2,14 @@
 import browser
 import extra/gestures
 import extra/zoomable/buttons { Buttons }
+import ../office
 import ./backdrop { Backdrop }
 import ./camera { closest_scale, widest_scale }
 import ./ink
 import ./lens
+import ./surveyor
+import ./surveys
+import ./trails { Trails }
 
 pub view Chart() {
   var pointers = gestures.Pointers.new()
@@ -38,20 +42,27 @@ fn press_key(event: KeyEvent) {
 }
 
 fn animate(canvas: HTMLCanvasElement) {
-  var backdrop = Backdrop()
+  var backdrop = Backdrop(), trails = Trails()
   var last_frame = await Window.next_frame()
   loop {
     now = await Window.next_frame()
     lens.resize(F64(max(1, canvas.client_width)), F64(max(1, canvas.client_height)))
     lens.advance(min(now - last_frame, 250.0) / 1000.0)
     last_frame = now
-    draw(canvas, edit backdrop)
+    draw(canvas, edit backdrop, edit trails)
   }
 }
 
-fn draw(canvas: HTMLCanvasElement, edit backdrop: Backdrop) {
+fn draw(canvas: HTMLCanvasElement, edit backdrop: Backdrop, edit trails: Trails) {
   camera = lens.camera
   density = min(window.device_pixel_ratio, 2.0)
   pen = ink.fresh_pen(canvas, camera.width, camera.height, density) else return
   backdrop.draw(pen, camera, density)
+  for plot in office.firm.plots {
+    surveys.paint(pen, camera, plot, plot.stretch == office.selected, edit trails)
+  }
+
+  for plot in office.firm.plots {
+    if plot.job is some(job) { surveyor.paint(pen, camera, plot.stretch, job) }
+  }
 }

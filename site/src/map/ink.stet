@@ -1,5 +1,6 @@
 // The chart's colors, and a few ways of putting them on a canvas.
 import browser
+import math { tau }
 import ../rules/geometry { Point }
 
 pub type Pen = CanvasRenderingContext2D
@@ -7,10 +8,22 @@ pub type Pen = CanvasRenderingContext2D
 pub const sepia = "#3b3024"
 pub const paper = "#f1e6c6"
 pub const sea = "#a9c9c6"
+pub const red = "#c4281c"
+pub const blue = "#1d4f8a"
 
 pub fn path_through(pixels: [Point]) -> Path2D {
   path = Path2D()
   for pixel in pixels { path.line_to(pixel.x, pixel.y) }
+  path
+}
+
+pub fn dots(centers: [Point], radius: F64) -> Path2D {
+  path = Path2D()
+  for center in centers {
+    path.move_to(center.x + radius, center.y)
+    path.arc(center.x, center.y, radius, 0, tau)
+  }
+
   path
 }
 

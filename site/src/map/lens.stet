@@ -1,9 +1,11 @@
 // The camera that the page is looking through, and what it has been asked to look at.
 import extra/gestures { Motion }
+import ../office
 import ../rules/geometry { Point }
 import ../rules/island { Stretch }
 import ./camera { Camera, Shot, closest_scale, widest_scale }
 import ./coast
+import ./stride { Stride }
 
 // With `by_hand`, the camera stays wherever it's put.
 pub type Subject = whole_island | stretch(Stretch) | spot(Shot) | by_hand
@@ -36,10 +38,21 @@ pub fn resize(width: F64, height: F64) {
 fn wanted_shot() -> Shot? {
   match @subject {
     :whole_island => @camera.framing(island_sketch)
-    :stretch(stretch) => @camera.framing(sketches[Int(stretch)])
+    :stretch(stretch) => shot_of(stretch)
     :spot(shot) => shot
     :by_hand => none
   }
+}
+
+// All of a stretch, unless its surveyor's steps would then be too small to see. So each shorter
+// rod brings the camera further down. A quick surveyor is watched from higher up.
+fn shot_of(stretch: Stretch) -> Shot {
+  whole = @camera.framing(sketches[Int(stretch)])
+  job = office.firm.plot(stretch).job else return whole
+  rod_pixels = (16_000.0 / F64(office.firm.outfit.kit.pace)).clamp(16.0, 44.0)
+  scale = rod_pixels / F64(job.walk.rod.inches)
+  if job.surveyor is none or scale < 1.4 * whole.scale { return whole }
+  Shot { center: Stride(stretch, job).position(), scale }
 }
 
 pub fn advance(seconds: F64) {
