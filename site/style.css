@@ -21,8 +21,6 @@
 
 body {
   margin: 0;
-  background: var(--vellum);
-  color: var(--sepia);
   font-variant-numeric: lining-nums tabular-nums;
 }
 
@@ -30,6 +28,8 @@ body {
   display: grid;
   grid-template-rows: auto minmax(0, 1fr);
   height: 100dvh;
+  background: var(--vellum);
+  color: var(--sepia);
 }
 
 .desk > main {

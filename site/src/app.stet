@@ -1,5 +1,6 @@
 import ./desk/masthead { Masthead }
 import ./desk/panel { Panel }
+import ./desk/shop { Shop }
 import ./desk/stretches { StretchList }
 import ./map/chart { Chart }
 
@@ -10,6 +11,7 @@ view Page() {
       <Chart/>
       <StretchList/>
       <Panel/>
+      <Shop/>
     </main>
   </div>
 }

@@ -5,7 +5,7 @@
 import ./rods { Rod }
 
 pub type Ware = rod | surveyor | kit | clerk
-pub data Offer { title: Str, pounds: Size, needs: Rod }
+pub data Offer { title: Text, pounds: Size, needs: Rod }
 
 // The firm starts with the first of these, and hires the rest in order.
 pub table Surveyor | title: Str     | pounds: Size | needs: Rod {
@@ -80,7 +80,7 @@ pub fn Outfit.improved(self, ware: Ware) -> Outfit? {
 pub fn Outfit.offer(self, ware: Ware) -> Offer? {
   Outfit { rod, surveyor, kit, .. } = try @improved(ware)
   match ware {
-    :rod => Offer { title: rod.title, pounds: rod_pounds(rod), needs: @rod }
+    :rod => Offer { title: "{rod.title} rod", pounds: rod_pounds(rod), needs: @rod }
     :surveyor => Offer { title: surveyor.title, pounds: surveyor.pounds, needs: surveyor.needs }
     :kit => Offer { title: kit.title, pounds: kit.pounds, needs: kit.needs }
     :clerk => Offer { title: "Chief clerk", pounds: 300, needs: :furlong }
