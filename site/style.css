@@ -37,6 +37,6 @@ body {
   grid-template:
     "stretches chart panel" minmax(0, 1fr)
     "stretches shop  panel" auto
-    / 19.5rem minmax(0, 1fr) 21rem;
+    / 20.5rem minmax(0, 1fr) 21rem;
   padding: 0;
 }

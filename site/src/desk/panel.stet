@@ -5,6 +5,7 @@ import ../rules/account { Entry }
 import ../rules/plot { Job, Plot }
 import ../rules/rods { Rod }
 import ../words
+import ./graph { Graph }
 import ./orders
 import ./prospect { prospect }
 
@@ -16,6 +17,7 @@ pub view Panel() {
       <h2>{office.selected.title}</h2>
       <p>{lore.pilot_note(office.selected)}</p>
     </hgroup>
+    <Graph account={@plot.account}/>
     if @plot.job is some(job) and job.surveyor is some(surveyor) {
       <UnderWay plot={@plot} job={job} who={surveyor.title}/>
     } else {

@@ -29,7 +29,7 @@ li.selected { background: var(--paper); box-shadow: inset 4px 0 var(--red) }
 
 .about {
   display: grid;
-  grid-template-columns: minmax(0, 1fr) auto;
+  grid-template-columns: auto minmax(0, 1fr) auto;
   align-content: center;
   align-items: baseline;
   gap: 0 0.4rem;
@@ -41,7 +41,8 @@ li.selected { background: var(--paper); box-shadow: inset 4px 0 var(--red) }
   white-space: nowrap;
 }
 
-.about small { grid-column: 1 / -1; color: var(--faded); font-size: 0.875rem }
+.trend { grid-row: span 2; align-self: center; display: flex }
+.about small { grid-column: 2 / -1; color: var(--faded); font-size: 0.875rem }
 .record { font-size: 0.875rem }
 
 .progress {

@@ -4,6 +4,7 @@ import ../rules/catalogue { Outfit }
 import ../rules/island { Stretch }
 import ../rules/plot { Plot }
 import ../words
+import ./graph { Sparkline }
 import ./orders
 import ./prospect { prospect }
 
@@ -27,6 +28,7 @@ view StretchRow(plot: Plot) {
       aria-pressed={office.selected == @stretch}
       on.click={orders.visit(@stretch)}
     >
+      <span class="trend"><Sparkline account={plot.account}/></span>
       <strong>{@stretch.title}</strong>
       <span class="record">{words.miles(plot.account.record)}</span>
       <small>{status(plot, office.firm.outfit)}</small>
