@@ -40,3 +40,14 @@ body {
     / 20.5rem minmax(0, 1fr) 21rem;
   padding: 0;
 }
+
+.catching-up {
+  position: fixed;
+  top: 40%;
+  left: 50%;
+  translate: -50%;
+  padding: 1rem 1.5rem;
+  border-radius: var(--radius);
+  background: var(--navy);
+  color: var(--vellum);
+}

@@ -1,17 +1,28 @@
+import widgets/dialog
+import widgets/toasts
 import ./desk/masthead { Masthead }
 import ./desk/panel { Panel }
 import ./desk/shop { Shop }
 import ./desk/stretches { StretchList }
 import ./map/chart { Chart }
+import ./office
 
 view Page() {
   <div class="desk light">
     <Masthead/>
-    <main>
+    // An order that was given before the books are up to date would take effect in the past.
+    <main inert={office.is_catching_up}>
       <Chart/>
-      <StretchList/>
       <Panel/>
       <Shop/>
+      <StretchList/>
     </main>
+    if office.is_catching_up {
+      <p class="catching-up" role="status">
+        "Adding up the work that was done while you were away…"
+      </p>
+    }
+    <dialog.ConfirmDialog/>
+    <toasts.ToastList/>
   </div>
 }

@@ -1,11 +1,18 @@
-import test_tabs { BrowserTab, css, open_blank_tab }
+import json
+import test_tabs { BrowserTab, css, open_blank_tab, wait }
+import ./rules/game { Game }
+
+// When a page test begins, in milliseconds since 1970.
+pub const test_start = 1_803_891_600_000
 
 // Opens the page with few frames and no gliding, which makes waiting cheap.
-pub fn open_game() -> BrowserTab {
+pub fn open_game(saved: Game? = none) -> BrowserTab {
   tab = open_blank_tab()
   tab.set_frame_rate(4)
   tab.set_reduced_motion(true)
+  if saved is some(game) { tab.store(:local, "game", json.encode(game)) }
   tab.visit("/")
+  wait(250ms)
   tab
 }
 

@@ -1,35 +1,115 @@
-// The game that's being played, and the orders that the page can give it.
+// The game that's being played: its clock, its saving, and the orders that the page can give it.
+import storage
+import widgets/toasts
 import ./rules/catalogue { Ware }
+import ./rules/firm { Payment }
 import ./rules/game { Game }
 import ./rules/island { Stretch }
 import ./rules/rods { Rod }
+import ./words
 
 // After time away there may be millions of steps to work through, so they're spread over frames.
 const steps_per_frame = 6000
 
-var game = Game { clock: now() }
+// These two are in milliseconds. All that happens after a save can be worked out again from it, so
+// saving between orders only makes that quicker.
+const save_interval = 15_000
+const least_absence = 5000
+
+// Another tab may be playing the same game, and its orders count here too.
+live saved = storage.slot("game", Game {}, on.outside_change: load())
+
+var game: Game = @saved.value
+
+// The pay that came in while the page was closed or hidden, until that has all been worked out.
+var back_pay: List<Payment>? = none
 
 pub live firm = @game.firm
 pub live is_clerk_on_duty = @game.is_clerk_on_duty
+pub live is_catching_up = @back_pay is not none
 pub var selected = Stretch.teeth
+
+// The latest pay for each stretch, among those that came in while the player was watching.
+pub var windfalls = Map<Stretch, Payment>()
 
 fn now() -> SafeInt {
   SafeInt.of(Clock.now().ms()) else panic("the clock is out of range")
 }
 
 task keep_time {
+  if @saved.is_unreadable {
+    toasts.show(
+      "Your saved game couldn't be read, so this is a new one.",
+      kind: :warning,
+      duration: 0s,
+    )
+  }
+
   loop {
     _ = await Window.next_frame()
-    _ = @game.run_until(now(), most_steps: steps_per_frame)
+    work()
+    is_busy = @game.firm.steps_a_minute() > 0
+    if is_busy
+        and (@game.clock - @saved.value.clock).abs() > save_interval
+        and not @is_catching_up {
+      save()
+    }
   }
 }
 
+fn work() {
+  time = now()
+  if @back_pay is none and time - @game.clock > least_absence { @back_pay = [] }
+  payments = @game.run_until(time, most_steps: steps_per_frame)
+  if edit @back_pay is some(earlier) {
+    earlier.extend(payments)
+  } else if not payments.is_empty() {
+    for payment in payments { @windfalls[payment.stretch] = payment }
+    save()
+  }
+
+  if @game.clock == time and @back_pay.take() is some(all) { welcome_back(all) }
+}
+
+fn welcome_back(payments: [Payment]) {
+  if payments.is_empty() { return }
+  pay = words.money(payments.sum(payment => payment.entry.pay))
+  toasts.show(
+    "While you were away, {payments.size.with_noun("survey")} brought in {pay}.",
+    duration: 10s,
+  )
+  save()
+}
+
+fn load() { @game = @saved.value }
+fn save() { @saved.set(@game) }
+
 pub fn select(stretch: Stretch) { @selected = stretch }
 
-pub fn send(stretch: Stretch, rod: Rod) -> Bool { @game.firm.send(stretch, rod) }
+pub fn send(stretch: Stretch, rod: Rod) -> Bool {
+  is_sent = @game.firm.send(stretch, rod)
+  save()
+  is_sent
+}
 
-pub fn recall(stretch: Stretch) { @game.firm.recall(stretch) }
+pub fn recall(stretch: Stretch) {
+  @game.firm.recall(stretch)
+  save()
+}
 
-pub fn buy(ware: Ware) { _ = @game.firm.buy(ware) }
+pub fn buy(ware: Ware) {
+  if @game.firm.buy(ware) { save() }
+}
 
-pub fn set_clerk_on_duty(is_on_duty: Bool) { @game.is_clerk_on_duty = is_on_duty }
+pub fn set_clerk_on_duty(is_on_duty: Bool) {
+  @game.is_clerk_on_duty = is_on_duty
+  save()
+}
+
+pub fn start_afresh() {
+  @game = Game { clock: now() }
+  @back_pay = none
+  @windfalls.clear()
+  @selected = :teeth
+  save()
+}

@@ -20,6 +20,11 @@ dd { margin: 0; font-size: 1.5rem; line-height: 1.1; white-space: nowrap }
 #purse { min-width: 8rem; color: var(--gold); font-weight: bold }
 #purse small { color: inherit; font-size: 0.875rem; font-weight: normal }
 
+.tools { display: flex; gap: 0.25rem }
+.tools button { color: var(--vellum) }
+.tools button:hover { background: rgb(255 255 255 / 0.14) }
+.tools button:focus-visible { outline-color: var(--gold) }
+
 @media (max-width: 46rem) {
   dl { justify-content: space-between; gap: 0.75rem; width: 100% }
   dd { font-size: 1.25rem }

@@ -1,6 +1,8 @@
 // The title, and the three figures that matter most.
+import icons { Icon }
 import ../office
 import ../words
+import ./orders
 
 pub view Masthead() {
   live firm = office.firm
@@ -23,5 +25,15 @@ pub view Masthead() {
         </dd>
       </div>
     </dl>
+    <div class="tools">
+      <button
+        class="ghost icon"
+        aria-label="Start afresh"
+        title="Start afresh"
+        on.click={orders.start_afresh()}
+      >
+        <Icon name={icons.rotate_ccw}/>
+      </button>
+    </div>
   </header>
 }

@@ -1,4 +1,5 @@
 // What the desk's buttons do. Each gives an order, or turns the chart, or both.
+import widgets/dialog
 import ../map/lens
 import ../office
 import ../rules/island { Stretch }
@@ -12,6 +13,21 @@ pub fn visit(stretch: Stretch) {
 
 pub fn send(stretch: Stretch, rod: Rod) {
   if office.send(stretch, rod) { visit(stretch) }
+}
+
+pub action start_afresh() {
+  skip if running
+
+  detail = "You'll lose your purse, your rods and every record. The island stays just as it is."
+  if await dialog.confirm(
+    "Start afresh?",
+    detail: detail,
+    accept: "Wind up the firm",
+    is_destructive: true,
+  ) {
+    office.start_afresh()
+    lens.look_at(:whole_island)
+  }
 }
 
 // A survey that's been begun is carried on, unless the player chooses another rod.

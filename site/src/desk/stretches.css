@@ -54,3 +54,22 @@ li.selected { background: var(--paper); box-shadow: inset 4px 0 var(--red) }
 
 .send:enabled { border-color: var(--navy); background: var(--navy); color: var(--vellum) }
 .send.spent { opacity: 0.15 }
+
+.windfall {
+  position: absolute;
+  right: 4.4rem;
+  padding: 0.2rem 0.6rem;
+  border-radius: 1rem;
+  background: var(--green);
+  color: white;
+  font-weight: bold;
+  pointer-events: none;
+  opacity: 0;
+  animation: windfall 3s;
+}
+
+@keyframes windfall {
+  0% { translate: 0 0.8rem }
+  8%, 75% { opacity: 1; translate: 0 0 }
+  100% { translate: 0 -0.8rem }
+}

@@ -36,6 +36,11 @@ view StretchRow(plot: Plot) {
     if plot.job is some(job) {
       <div class="progress" style.width="{100.0 * job.progress()}%"></div>
     }
+    if office.windfalls.get(@stretch) is some(payment) {
+      <span class="windfall" key={payment.entry.report.rod}>
+        "+{words.money(payment.entry.pay)}"
+      </span>
+    }
     <button
       class="small send"
       class.spent={@obstacle is some(:being_surveyed | :already_measured)}

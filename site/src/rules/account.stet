@@ -1,8 +1,10 @@
 // The Admiralty's account for one stretch of shore: what's been reported, and what's been paid.
+import json { Json }
 import ./rods { Rod }
 import ./survey { Report }
 
 pub data Entry { report: Report, pay: Size }
+pub Entry is Json
 
 pub type Account {
   pub readonly old_chart: Report,  // What the Admiralty knew before the contract.
@@ -15,6 +17,8 @@ pub type Account {
   claim @old_chart.inches() <= @record
   claim every entry in @entries { entry.report.inches() <= @record }
   claim @record == @old_chart.inches() or any entry in @entries { entry.report.inches() == @record }
+
+pub Account is Json
 
 pub fn Account.new(old_chart: Report) -> Account {
   Account { old_chart, entries: [], record: old_chart.inches() }

@@ -2,6 +2,7 @@
 //
 // The island has only so many miles to give each rod, so each thing goes on sale with a certain
 // rod. That way no spending spree can leave the firm short of the next one, as firm.tests checks.
+import json { Json }
 import ./rods { Rod }
 
 pub type Ware = rod | surveyor | kit | clerk
@@ -19,6 +20,8 @@ pub table Surveyor | title: Str     | pounds: Size | needs: Rod {
   benoit           | "Young Benoît" | 700          | :fathom
 }
 
+pub Surveyor is Json
+
 // Each piece of kit sets everyone's pace, in steps a minute.
 pub table Kit | title: Str          | pace: Size | pounds: Size | needs: Rod {
   shoes       | "Town shoes"        | 90         | 0            | :mile
@@ -31,6 +34,8 @@ pub table Kit | title: Str          | pace: Size | pounds: Size | needs: Rod {
   goats       | "Trained goats"     | 2100       | 1100         | :fathom
   steam       | "Steam dividers"    | 3600       | 1400         | :yard
 }
+
+pub Kit is Json
 
 pub table rod_pounds(rod: Rod) -> Size {
   :league or :mile => 0
@@ -54,6 +59,8 @@ pub data Outfit {
   kit: Kit = :shoes,
   has_clerk: Bool = false,
 }
+
+pub Outfit is Json
 
 pub fn Outfit.has_rod(self, rod: Rod) -> Bool { rod.inches >= @rod.inches }
 pub fn Outfit.employs(self, surveyor: Surveyor) -> Bool { Int(surveyor) <= Int(@surveyor) }

@@ -1,4 +1,5 @@
 // The surveying firm: its stretches, its people and its money.
+import json { Json }
 import ./account { Entry }
 import ./catalogue { Outfit, Surveyor, Ware }
 import ./island { Stretch, stretch_count }
@@ -21,6 +22,7 @@ pub type Firm {
   claim every plot in @plots {
     if plot.surveyor() is some(who) { @outfit.employs(who) }
   }
+  // allow(slow-guard): there are only ten plots.
   claim every i, one in @plots {
     every j, other in @plots {
       i == j or one.surveyor() is none or one.surveyor() != other.surveyor()
@@ -30,6 +32,8 @@ pub type Firm {
   claim every plot in @plots {
     if plot.job is some(job) { @outfit.has_rod(job.walk.rod) }
   }
+
+pub Firm is Json
 
 pub fn Firm.new() -> Firm { Firm { plots: Stretch.all.map(stretch => Plot(stretch)) } }
 

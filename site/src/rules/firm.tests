@@ -1,4 +1,4 @@
-import ./helpers { survey_all }
+import ./firms { survey_all }
 import ./survey { measure }
 
 test "a new firm has one surveyor, a mile rod and no money" {

@@ -1,5 +1,6 @@
 // A firm, and the time up to which it has worked. What happens depends only on the orders and when
 // they were given, so an hour away from the page comes to the same as an hour of watching it.
+import json { Json }
 import ./clerk
 import ./firm { Firm, Payment }
 
@@ -8,6 +9,8 @@ pub data Game {
   clock: SafeInt = 0,  // In milliseconds since 1970.
   is_clerk_on_duty: Bool = true,
 }
+
+pub Game is Json
 
 // The clerk looks up from his desk at each whole second.
 const clerk_interval = 1000

@@ -1,4 +1,4 @@
-import ./helpers { firm_with }
+import ./firms { firm_with }
 import ./island { Stretch }
 
 const with_clerk = firm_with(:furlong)

@@ -1,8 +1,10 @@
 // Points and discs. On the island they're in inches, with x to the east and y to the south.
 //
 // Nothing here uses a function such as sin or hypot, whose last digit varies between browsers.
+import json { Json }
 
 pub data Point { x: F64, y: F64 }
+pub Point is Json
 
 pub fn Point.plus(self, other: Point) -> Point { Point { x: @x + other.x, y: @y + other.y } }
 pub fn Point.minus(self, other: Point) -> Point { Point { x: @x - other.x, y: @y - other.y } }

@@ -1,4 +1,5 @@
 // The island. It's the same for everyone, since all of it follows from the numbers in this file.
+import json { Json }
 import ./geometry { Point }
 import ./shore { Span, Terrain }
 import ./units { mile }
@@ -17,6 +18,8 @@ pub table Stretch | title: Str        | terrain: Terrain | east: F64 | south: F6
   stair           | "Devil's Stair"   | :cliffs          | -0.2      | 4.6        | 209
   rattle          | "Rattle Bank"     | :shingle         | -4.6      | 5.8        | 10
 }
+
+pub Stretch is Json
 
 pub const stretch_count = Stretch.all.size
 

@@ -1,4 +1,5 @@
 // The firm's work on one stretch of shore.
+import json { Json }
 import ./account { Account, Entry }
 import ./catalogue { Surveyor }
 import ./island { Stretch }
@@ -13,6 +14,8 @@ pub const effort_per_step = 60_000
 pub data Job { walk: Walk, surveyor: Surveyor?, effort: Size = 0 }
   where walk.peg.mark < last_mark and effort < effort_per_step
 
+pub Job is Json
+
 // How far along the stretch it has come, from 0 to 1.
 pub fn Job.progress(self) -> F64 { F64(@walk.peg.mark) / F64(last_mark) }
 
@@ -21,6 +24,8 @@ pub type Plot {
   pub readonly account: Account,
   pub readonly job: Job?,
 }
+
+pub Plot is Json
 
 // The old chart was made with a rod a league long, and is the first record to beat.
 pub fn Plot.new(stretch: Stretch) -> Plot {

@@ -1,4 +1,5 @@
 // The measuring rods, longest first.
+import json { Json }
 import ./units { foot, mile, yard }
 
 pub table Rod  | title: Str     | short_title: Str | inches: Int {
@@ -16,6 +17,8 @@ pub table Rod  | title: Str     | short_title: Str | inches: Int {
   yard         | "yard"         | "3 ft"           | yard
   foot         | "foot"         | "1 ft"           | foot
 }
+
+pub Rod is Json
 
 pub fn Rod.next_shorter(self) -> Rod? {
   claim (result is none) == (self == :foot)

@@ -1,11 +1,13 @@
 // Measuring a stretch. A surveyor holds one end of the rod at a peg, swings the other end to the
 // first bit of shore that it meets further on, and drives in the next peg there.
+import json { Json }
 import ./geometry { Disc, Point }
 import ./rods { Rod }
 import ./shore { Mark, Span }
 
 // What a finished survey hands in. The gap is from the last peg to the end, in whole inches.
 pub data Report { rod: Rod, steps: u32, gap: Int } where 0 <= gap < rod.inches
+pub Report is Json
 
 pub fn Report.inches(self) -> Int {
   claim result == @steps * @rod.inches + @gap
@@ -15,9 +17,11 @@ pub fn Report.inches(self) -> Int {
 
 // A peg is on the straight piece of shore that starts at `mark`.
 pub data Peg { mark: Mark, point: Point }
+pub Peg is Json
 
 // A survey that's under way.
 pub type Walk { pub readonly rod: Rod, pub readonly peg: Peg, pub readonly steps: u32 }
+pub Walk is Json
 
 pub fn Walk.new(shore: Span, rod: Rod) -> Walk {
   Walk { rod, peg: Peg { mark: shore.first, point: shore.from }, steps: 0 }

@@ -1,0 +1,86 @@
+import test_tabs { becomes_true, css, wait }
+import ./helpers { figure, open_game, test_start }
+import ./rules/firms { firm_with }
+
+with test_tabs
+
+test "a survey carries on through a reload, and is paid once" {
+  tab = open_game()
+  tab.click("Send to The Teeth")
+  wait(3s)
+  tab.reload()
+  wait(2s)
+  expect figure(tab, "#row-teeth small") == "Mr Pym, step 7"
+  wait(2s)
+  expect figure(tab, ".windfall") == "+£222 18s 5½d"
+  tab.reload()
+  wait(1s)
+  expect figure(tab, "#purse") == "£222 18s 5½d" and tab.count(css(".toast")) == 0
+}
+
+test "work goes on while the tab is hidden" {
+  tab = open_game()
+  tab.click("Send to The Teeth")
+  tab.hide()
+  wait(10m)
+  tab.show()
+  wait(1s)
+  expect tab.is_visible("While you were away, 1 survey brought in £222 18s 5½d.")
+}
+
+test "a clerk keeps everyone busy while the page is closed" {
+  tab = open_game(saved: Game { firm: firm_with(:perch), clock: test_start - 86_400_000 })
+  expect tab.is_visible(css(".catching-up"))
+  expect becomes_true(10s, () => not tab.is_visible(css(".catching-up")))
+  expect figure(tab, "#coast") == "234.09 mi" and figure(tab, "#idle") == "7 of 7"
+  expect tab.has_text(css(".toast"), "10 surveys brought in £2,343 6s")
+}
+
+test "the clerk can be stood down, and that's remembered" {
+  tab = open_game(saved: Game { firm: firm_with(:furlong), clock: test_start })
+  wait(2s)
+  expect figure(tab, "#idle") == "0 of 4"
+  tab.click("On duty")
+  tab.click("Recall")
+  tab.reload()
+  wait(3s)
+  expect figure(tab, "#idle") == "1 of 4" and not tab.is_checked("On duty")
+}
+
+test "two tabs share one firm, and can't spend or earn the same money twice" {
+  (one, other) = (open_game(), open_game())
+  one.click("Send to The Teeth")
+  wait(1s)
+  expect other.is_disabled("Send to The Teeth")
+  wait(7s)
+  other.click("Buy Stout boots for £120")
+  one.click("Hire Miss Anning for £90")
+  wait(20s)
+  for tab in [one, other] {
+    expect figure(tab, "#purse") == "£12 18s 5½d" and figure(tab, "#idle") == "2 of 2"
+  }
+}
+
+test "a save with money that no survey earned is refused" {
+  tab = open_game(saved: Game {})
+  text = tab.stored(:local, "game") else panic("nothing was saved")
+  tab.store(:local, "game", text.replace(`"purse":0`, `"purse":96000`))
+  tab.reload()
+  wait(1s)
+  expect tab.is_visible("Your saved game couldn't be read, so this is a new one.")
+  expect figure(tab, "#purse") == "£0"
+}
+
+test "starting afresh asks first" {
+  tab = open_game()
+  tab.click("Send to The Teeth")
+  wait(8s)
+  tab.click("Start afresh")
+  tab.press("escape")
+  expect figure(tab, "#purse") == "£222 18s 5½d"
+  tab.click("Start afresh")
+  tab.click("Wind up the firm")
+  tab.reload()
+  wait(1s)
+  expect figure(tab, "#purse") == "£0" and figure(tab, "#coast") == "56.86 mi"
+}
