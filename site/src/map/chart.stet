@@ -3,10 +3,13 @@ import browser
 import extra/gestures
 import extra/zoomable/buttons { Buttons }
 import ../office
+import ../rules/geometry { Point }
 import ./backdrop { Backdrop }
 import ./camera { closest_scale, widest_scale }
 import ./ink
+import ./coast
 import ./lens
+import ./lettering
 import ./surveyor
 import ./surveys
 import ./trails { Trails }
@@ -22,7 +25,7 @@ pub view Chart() {
       on.mount={await animate(element)}
       on.pointerdown={@pointers.press(event)}
       on.pointermove={if @pointers.move(event) is some(motion) { lens.follow(motion) }}
-      on.pointerup={@pointers.lift(event)}
+      on.pointerup={if @pointers.lift(event) { choose_at(Point { x: event.x, y: event.y }) }}
       on.pointercancel={@pointers.cancel(event)}
       on.wheel.prevent={lens.follow(gestures.wheel(event, always_zooms: true))}
       on.keydown={press_key(event)}
@@ -33,6 +36,12 @@ pub view Chart() {
       on.zoom={lens.zoom(value)}
     />
   </section>
+}
+
+fn choose_at(pixel: Point) {
+  named = lettering.name_under(lens.camera, pixel)
+  stretch = if named is not none { named } else { coast.stretch_near(lens.camera, pixel, 30.0) }
+  if stretch is some(chosen) { office.select(chosen) }
 }
 
 fn press_key(event: KeyEvent) {
@@ -62,7 +71,10 @@ fn draw(canvas: HTMLCanvasElement, edit backdrop: Backdrop, edit trails: Trails)
     surveys.paint(pen, camera, plot, plot.stretch == office.selected, edit trails)
   }
 
+  lettering.paint_names(pen, camera, office.selected)
   for plot in office.firm.plots {
     if plot.job is some(job) { surveyor.paint(pen, camera, plot.stretch, job) }
   }
+
+  lettering.paint_scale_bar(pen, camera)
 }

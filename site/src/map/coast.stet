@@ -33,8 +33,11 @@ pub fn stretch_near(camera: Camera, pixel: Point, reach: F64) -> Stretch? {
   if distance <= reach { stretch } else { none }
 }
 
-// The corner of the shore that's nearest the middle of the screen, as a point on the island.
-pub fn nearest_shore(camera: Camera) -> Point {
-  nearest = coastline(camera, 8.0).min_by(pixel => pixel.distance_to(camera.middle()))
+// The corner of the shore that's nearest the middle of the screen, as a point on the island. It's
+// on the favored stretch if any of that shows.
+pub fn nearest_shore(camera: Camera, favored: Stretch) -> Point {
+  showing = shoreline(favored, camera, 8.0).filter(pixel => camera.shows(pixel))
+  corners = if showing.is_empty() { coastline(camera, 8.0) } else { showing }
+  nearest = corners.min_by(pixel => pixel.distance_to(camera.middle()))
   camera.to_island(nearest else panic("the coast has no corners"))
 }

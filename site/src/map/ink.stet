@@ -8,6 +8,7 @@ pub type Pen = CanvasRenderingContext2D
 pub const sepia = "#3b3024"
 pub const paper = "#f1e6c6"
 pub const sea = "#a9c9c6"
+pub const white = "#fffaf0"
 pub const red = "#c4281c"
 pub const blue = "#1d4f8a"
 
@@ -36,6 +37,19 @@ pub fn stroke(pen: Pen, path: Path2D, color: Str, width: F64) {
 pub fn fill(pen: Pen, path: Path2D, color: Str) {
   pen.fill_style = color
   pen.fill(path)
+}
+
+// Writes centered text, with a pale edge that keeps it legible over anything.
+pub fn write(pen: Pen, text: Str, at: Point, style: Str, color: Str) {
+  pen.font =
+    "{style} 'Iowan Old Style', 'Palatino Linotype', Palatino, Georgia, 'Liberation Serif', serif"
+  pen.text_align = :center
+  pen.text_baseline = :middle
+  pen.stroke_style = "rgb(250 244 226 / 0.7)"
+  pen.line_width = 3.5
+  pen.stroke_text(text, at.x, at.y)
+  pen.fill_style = color
+  pen.fill_text(text, at.x, at.y)
 }
 
 // Sizes a canvas to so many CSS pixels, and gives a pen that draws in those.

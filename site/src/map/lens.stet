@@ -74,21 +74,14 @@ pub fn follow(motion: Motion) {
   )
 }
 
-// Zooms smoothly, toward the nearest shore so as not to end up staring at grass.
+// Zooms smoothly, and toward the shore so as not to end up staring at grass.
 pub fn zoom(growth: F64) {
   if growth == 0.0 { return look_at(:whole_island) }
-  from = if @subject is :spot(shot) {
-    shot
-  } else {
-    Shot { center: @camera.center, scale: @camera.scale }
-  }
 
+  // A press that comes during a zoom goes on from where that was heading.
+  var from = copy @camera
+  if @subject is :spot(shot) { from.jump(shot) }
+  center = if growth > 1.0 { coast.nearest_shore(from, office.selected) } else { from.center }
   scale = (from.scale * growth * growth).clamp(widest_scale, closest_scale)
-  center = if growth > 1.0 {
-    coast.nearest_shore(Camera { ..@camera, center: from.center, scale })
-  } else {
-    from.center
-  }
-
   @subject = :spot(Shot { center, scale })
 }

@@ -1,5 +1,7 @@
 import test_tabs { BrowserTab, TestColor, css, wait }
-import ../helpers { open_game }
+import ../helpers { figure, open_game, test_start }
+import ../rules/firms { firm_with }
+import ../rules/game { Game }
 import ../rules/rods { Rod }
 import ../rules/survey { Walk }
 
@@ -41,4 +43,45 @@ test "the steps taken so far are drawn in red, over the old chart's in blue" {
   wait(5s)
   expect is_red(color_of_step(tab, :teeth, :mile, 8))
   expect is_blue(color_of_step(tab, :teeth, :league, 2))
+}
+
+fn click_at(tab: BrowserTab, pixel: Point) {
+  tab.point_at(css("canvas"), pixel.x, pixel.y)
+  tab.pointer_down()
+  tab.pointer_up()
+}
+
+test "a click on a shore or a name selects its stretch, and a click on open sea doesn't" {
+  tab = open_game()
+  tab.click("Rattle Bank")
+  wait(1s)
+  (teeth, framed) = (Stretch.teeth.shore(), camera_on(tab, :rattle))
+  click_at(tab, framed.to_screen(teeth.outline(teeth.bounds(), 20_000.0)[2].point))
+  expect figure(tab, "h2") == "The Teeth"
+  click_at(tab, Point { x: 20.0, y: 400.0 })
+  expect figure(tab, "h2") == "The Teeth"
+  click_at(tab, framed.to_screen(Point { x: -7.4, y: 4.8 }.times(63_360.0)))
+  expect figure(tab, "h2") == "Rattle Bank"
+}
+
+test "with a short rod the camera keeps the surveyor in the middle, until it's moved by hand" {
+  tab = open_game(saved: Game {
+    firm: firm_with(:chain),
+    clock: test_start,
+    is_clerk_on_duty: false,
+  })
+
+  canvas = css("canvas")
+  box = tab.bounding_box(canvas)
+  (x, y) = (box.width / 2.0, box.height / 2.0 - 11.0)
+  coat = TestColor { r: 0xb3, g: 0x30, b: 0x1f, a: 255 }
+  tab.click("Send to The Teeth")
+  wait(3s)
+  expect tab.color_at(canvas, x, y) == coat
+  tab.press_in(canvas, "left")
+  wait(2s)
+  expect tab.color_at(canvas, x, y) != coat
+  tab.click("Watch")
+  wait(1s)
+  expect tab.color_at(canvas, x, y) == coat
 }

@@ -49,7 +49,7 @@ fn paint_rod(pen: Pen, peg: Point, next: Point, share: F64) {
   ink.stroke(pen, path_through([peg, tip]), ink.sepia, 5.5)
   for band in 0..4 {
     ends = [peg.toward(tip, F64(band) / 4.0), peg.toward(tip, F64(band + 1) / 4.0)]
-    ink.stroke(pen, path_through(ends), if band % 2 == 0 { "#fffaf0" } else { ink.red }, 3.2)
+    ink.stroke(pen, path_through(ends), if band % 2 == 0 { ink.white } else { ink.red }, 3.2)
   }
 }
 
@@ -60,7 +60,7 @@ fn paint_person(pen: Pen, feet: Point, who: Surveyor, share: F64) {
   pen.save()
   pen.translate(feet.x, feet.y)
   ink.stroke(pen, Path2D("M-1.5 -7 L{swing - 1.0} 0 M1.5 -7 L{1.0 - swing} 0"), ink.sepia, 2.4)
-  ink.stroke(pen, body, "#fffaf0", 3.5)
+  ink.stroke(pen, body, ink.white, 3.5)
   ink.fill(pen, body, coat(who))
   ink.stroke(pen, body, ink.sepia, 1.0)
   ink.fill(pen, head, skin(who))

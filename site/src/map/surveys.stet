@@ -77,7 +77,7 @@ fn paint_steps(pen: Pen, camera: Camera, runs: [List<Point>], rod: Rod, color: S
     if rod_pixels < 12.0 { continue }
     pegs =
       ink.dots(pixels.filter(pixel => camera.shows(pixel, margin: 5.0)), min(3.0, rod_pixels / 9.0))
-    ink.fill(pen, pegs, "#fffaf0")
+    ink.fill(pen, pegs, ink.white)
     ink.stroke(pen, pegs, color, 1.2)
   }
 }
