@@ -12,7 +12,7 @@ test "the chart opens on land with sea around it, and can be dragged" {
   canvas = css("canvas")
   box = tab.bounding_box(canvas)
   (x, y) = (box.width / 2.0, box.height / 2.0)
-  expect tab.color_at(canvas, x, y) == paper and tab.color_at(canvas, 20.0, y) == sea
+  expect tab.color_at(canvas, x, y) == paper and tab.color_at(canvas, 20.0, y - 20.0) == sea
   tab.point_at(canvas, x, y)
   tab.pointer_down()
   tab.point_at(canvas, x - 230.0, y - 220.0)

@@ -5,6 +5,9 @@ import ../rules/shore { Terrain }
 import ./camera { Camera }
 import ./coast { coastline, shoreline }
 import ./ink { Pen, path_through }
+import ./lettering
+import ./ornaments
+import ./scenery { Symbol }
 
 // An engraver showed shallow water by lines that echo the shore, at these distances in pixels.
 const waterlines = [(34.0, "#b1cfca"), (20.0, "#bdd7cf"), (11.0, "#c9dfd5"), (5.0, "#d8e9dd")]
@@ -22,15 +25,28 @@ table tint(terrain: Terrain) -> Str {
 pub fn paint(pen: Pen, camera: Camera) {
   pen.fill_style = ink.sea
   pen.fill_rect(0, 0, camera.width, camera.height)
+  ornaments.paint_rose(pen, camera)
   paint_shallows(pen, camera)
+  symbols = scenery.symbols(camera, coastline(camera, 10.0))
+  paint_symbols(pen, camera, symbols.filter(it => it.feature == :wave))
+  rocks = scenery.rocks(camera)
+  for rock in rocks.filter(it => not it.is_ashore) { ornaments.paint_rock(pen, rock) }
 
   coast = path_through(coastline(camera, 2.5))
   ink.fill(pen, coast, ink.paper)
   pen.save()
   pen.clip(coast)
   for stretch in Stretch.all { paint_foreshore(pen, camera, stretch) }
+  paint_symbols(pen, camera, symbols.filter(it => it.feature != :wave))
+  for rock in rocks.filter(it => it.is_ashore) { ornaments.paint_rock(pen, rock) }
   pen.restore()
   ink.stroke(pen, coast, ink.sepia, 1.2)
+}
+
+fn paint_symbols(pen: Pen, camera: Camera, symbols: [Symbol]) {
+  for symbol in symbols {
+    if lettering.name_under(camera, symbol.at) is none { ornaments.paint_symbol(pen, symbol) }
+  }
 }
 
 // Each stroke covers all but the rim of the one before, and the land covers their inner halves.
