@@ -35,8 +35,9 @@ body {
 .desk > main {
   display: grid;
   grid-template:
-    "stretches chart panel" minmax(0, 1fr)
-    "stretches shop  panel" auto
+    "stretches dispatch panel" auto
+    "stretches chart    panel" minmax(0, 1fr)
+    "stretches shop     panel" auto
     / 20.5rem minmax(0, 1fr) 21rem;
   padding: 0;
 }

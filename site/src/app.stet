@@ -1,5 +1,6 @@
 import widgets/dialog
 import widgets/toasts
+import ./desk/dispatch { Dispatch }
 import ./desk/masthead { Masthead }
 import ./desk/panel { Panel }
 import ./desk/shop { Shop }
@@ -12,6 +13,7 @@ view Page() {
     <Masthead/>
     // An order that was given before the books are up to date would take effect in the past.
     <main inert={office.is_catching_up}>
+      <Dispatch/>
       <Chart/>
       <Panel/>
       <Shop/>
