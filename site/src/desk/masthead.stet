@@ -2,9 +2,11 @@
 import icons { Icon }
 import ../office
 import ../words
+import ./field_book { FieldBook }
 import ./orders
 
 pub view Masthead() {
+  var is_book_open = false
   live firm = office.firm
 
   <header>
@@ -26,6 +28,7 @@ pub view Masthead() {
       </div>
     </dl>
     <div class="tools">
+      <button class="ghost" on.click={@is_book_open = true}><Icon name={icons.book_open}/>"Field book"</button>
       <button
         class="ghost icon"
         aria-label="Start afresh"
@@ -36,4 +39,5 @@ pub view Masthead() {
       </button>
     </div>
   </header>
+  if @is_book_open { <FieldBook on.close={@is_book_open = false}/> }
 }
