@@ -88,7 +88,7 @@ fn in_words(account: Account) -> Text {
 }
 
 fn verdict(account: Account) -> Text {
-  steepness = slope(account) else return "Only the old chart so far. Survey it to start the line."
+  steepness = slope(account) else return "So far there's only the old chart's point."
   percent = (100.0 * (steepness.exp2() - 1.0)).round().to_int_clamped()
   if percent == 0 { return "Worked out: halving the rod adds next to nothing." }
   "{character(percent)}: halving the rod adds about {percent}%."

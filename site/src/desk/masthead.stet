@@ -28,7 +28,9 @@ pub view Masthead() {
       </div>
     </dl>
     <div class="tools">
-      <button class="ghost" on.click={@is_book_open = true}><Icon name={icons.book_open}/>"Field book"</button>
+      <button class="ghost" on.click={@is_book_open = true}>
+        <Icon name={icons.book_open}/>"Field book"
+      </button>
       <button
         class="ghost icon"
         aria-label="Start afresh"

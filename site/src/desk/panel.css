@@ -26,7 +26,7 @@ hgroup p { min-height: 2.6em; color: var(--faded); font-style: italic }
 }
 
 .order { display: grid; grid-template-columns: minmax(0, 1fr) auto; gap: 0.5rem }
-progress { width: 100%; --primary: var(--red); accent-color: var(--red) }
+progress { width: 100% }
 
 .report h3 {
   margin-bottom: 0.2rem;

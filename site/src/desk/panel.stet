@@ -28,7 +28,7 @@ pub view Panel() {
       <LatestReport entry={entry} record={@plot.account.record}/>
     } else {
       <p class="hint">
-        "The old chart, made with a league rod, gives {words.miles(@plot.account.record)}. "
+        "The old chart gives {words.miles(@plot.account.record)}, by a rod three miles long. "
         "You're paid for every inch beyond that."
       </p>
     }
@@ -45,6 +45,9 @@ view UnderWay(plot: Plot, job: Job, who: Str) {
     <p class="tally">
       "{@steps.with_noun("step")} × {@rod.short_title} = {words.miles(@steps * @rod.inches)} so far"
     </p>
+    if prospect(plot, @rod, office.firm.outfit.kit.pace) is some(guess) {
+      <p class="hint" id="outlook">"Expect about {guess}."</p>
+    }
     <div class="row">
       <button class="small" on.click={orders.visit(plot.stretch)}>"Watch"</button>
       <button class="small" on.click={office.recall(plot.stretch)}>"Recall"</button>

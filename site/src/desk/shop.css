@@ -12,7 +12,7 @@
   display: flex;
   flex-direction: column;
   gap: 0.1rem;
-  min-height: 8.2rem;
+  min-height: 8.4rem;
   padding: 0.55rem 0.65rem;
   background: var(--vellum);
 }

@@ -79,13 +79,18 @@ fn benefit(firm: Firm, ware: Ware) -> Text {
     :rod => rod_benefit(firm, better.rod)
     :surveyor => "Survey {Int(better.surveyor) + 1} stretches at once."
     :kit => "{better.kit.pace.with_commas()} steps a minute, up from {firm.outfit.kit.pace.with_commas()}."
-    :clerk => "Sends idle hands out, even while you're away."
+    :clerk => "Assigns idle hands while you're away."
   }
 }
 
+fn expected_pay(firm: Firm, rod: Rod) -> Int {
+  firm.plots.sum(plot => forecast(plot.account, rod)?.pay else 0)
+}
+
+// What the firm's present rod has yet to earn isn't the new one's doing.
 fn rod_benefit(firm: Firm, rod: Rod) -> Text {
-  pay = firm.plots.sum(plot => forecast(plot.account, rod)?.pay else 0)
-  if pay == 0 { return "{rod.short_title} long. Fits into smaller coves." }
+  pay = expected_pay(firm, rod) - expected_pay(firm, firm.outfit.rod)
+  if pay <= 0 { return "{rod.short_title} long. Fits into smaller coves." }
   "{rod.short_title} long. The graphs suggest {words.rough_money(pay)}."
 }
 

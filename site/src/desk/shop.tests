@@ -24,8 +24,17 @@ test "a shorter rod makes the same stretch longer" {
   expect figure(tab, "#purse") == "£443 2s 5¾d"
   tab.click("Buy half-mile rod for £250")
   expect figure(tab, "#purse") == "£193 2s 5¾d"
+  expect figure(tab, "#row-teeth small") == "About £196 in 18 sec"
+
+  // A quarter-mile rod would find 16.77 and 17.43 miles, where this one finds 12.90 and 13.91.
+  expect figure(tab, "#ware-rod p") == "¼ mi long. The graphs suggest £487."
   tab.click("Send to The Teeth")
-  wait(16s)
+  wait(6s)
+  expect figure(tab, ".legend li") == "half-mile rod | mile rod"
+
+  // The graph suggests 12.90 miles, or 25 steps, of which 9 have been taken.
+  expect figure(tab, "#outlook") == "Expect about £196 in 12 sec."
+  wait(10s)
   expect figure(tab, "#row-teeth .record") == "9.92 mi"
   wait(1s)
 

@@ -4,6 +4,7 @@ import extra/gestures
 import extra/zoomable/buttons { Buttons }
 import ../office
 import ../rules/geometry { Point }
+import ../rules/plot { Plot }
 import ./backdrop { Backdrop }
 import ./camera { closest_scale, widest_scale }
 import ./ink
@@ -30,12 +31,28 @@ pub view Chart() {
       on.wheel.prevent={lens.follow(gestures.wheel(event, always_zooms: true))}
       on.keydown={press_key(event)}
     ></canvas>
+    <Legend plot={office.firm.plot(office.selected)}/>
     <Buttons
       can_zoom_in={lens.camera.scale < closest_scale}
       can_zoom_out={lens.camera.scale > widest_scale}
       on.zoom={lens.zoom(value)}
     />
   </section>
+}
+
+view Legend(plot: Plot) {
+  live shown = surveys.reports_shown(plot)
+
+  <ul class="legend" aria-label="Lines on {plot.stretch.title}">
+    if plot.job is some(job) {
+      <li style.color={ink.red}>"{job.walk.rod.title} rod"</li>
+    } else if @shown.1 is some(newest) {
+      <li style.color={ink.red}>"{newest.rod.title} rod"</li>
+    }
+    <li style.color={ink.blue}>
+      if @shown.0.rod == :league { "old chart" } else { "{@shown.0.rod.title} rod" }
+    </li>
+  </ul>
 }
 
 fn choose_at(pixel: Point) {

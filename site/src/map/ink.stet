@@ -9,8 +9,8 @@ pub const sepia = "#3b3024"
 pub const paper = "#f1e6c6"
 pub const sea = "#a9c9c6"
 pub const white = "#fffaf0"
-pub const red = "#c4281c"
-pub const blue = "#1d4f8a"
+pub const red: Literal = "#c4281c"
+pub const blue: Literal = "#1d4f8a"
 
 pub fn path_through(pixels: [Point]) -> Path2D {
   path = Path2D()

@@ -13,13 +13,19 @@ import ./trails { Trails }
 // A rod that's fewer pixels long than this can't be told from the shore itself.
 const least_rod = 3.0
 
+// The report to draw in blue, and the one to draw in red unless a job takes its place.
+pub fn reports_shown(plot: Plot) -> (Report, Report?) {
+  var reports = plot.account.reports()
+  newest = if plot.job is none and reports.size > 1 { reports.pop() } else { none }
+  (reports[reports.size - 1], newest)
+}
+
 pub fn paint(pen: Pen, camera: Camera, plot: Plot, is_selected: Bool, edit trails: Trails) {
   stretch = plot.stretch
   if not stretch.shore().bounds().overlaps(camera.window()) { return }
 
-  var finished = plot.account.reports()
-  newest = if plot.job is none and finished.size > 1 { finished.pop() } else { none }
-  if (is_selected or newest is none) and finished.last() is some(earlier) {
+  (earlier, newest) = reports_shown(plot)
+  if is_selected or newest is none {
     paint_report(pen, camera, stretch, earlier, ink.blue, edit trails)
   }
 
