@@ -27,7 +27,9 @@ body {
 .desk {
   display: grid;
   grid-template-rows: auto minmax(0, 1fr);
+  grid-template-columns: minmax(0, 1fr);
   height: 100dvh;
+  min-height: 30rem;
   background: var(--vellum);
   color: var(--sepia);
 }
@@ -40,6 +42,39 @@ body {
     "stretches shop     panel" auto
     / 20.5rem minmax(0, 1fr) 21rem;
   padding: 0;
+}
+
+.drawers {
+  grid-area: drawers;
+  display: grid;
+  grid-template: auto minmax(0, 1fr) / minmax(0, 1fr);
+  border-left: 1px solid var(--rule);
+}
+
+.drawers [role="tablist"] { margin: 0; padding: 0; gap: 0; background: var(--paper) }
+.drawers [role="tab"] { flex: 1; justify-content: center; margin: 0 }
+.drawers [role="tabpanel"] { margin: 0; padding: 0; overflow-y: auto }
+.drawers section { border: none }
+
+@media (max-width: 70rem) {
+  .desk > main {
+    grid-template:
+      "dispatch drawers" auto
+      "chart    drawers" minmax(0, 1fr)
+      / minmax(0, 1fr) 22rem;
+  }
+}
+
+@media (max-width: 46rem) {
+  .desk { min-height: 38rem }
+
+  .desk > main {
+    grid-template:
+      "dispatch" auto
+      "chart" minmax(0, 1fr)
+      "drawers" minmax(0, 1.1fr)
+      / minmax(0, 1fr);
+  }
 }
 
 .catching-up {

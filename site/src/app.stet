@@ -1,10 +1,8 @@
 import widgets/dialog
 import widgets/toasts
 import ./desk/dispatch { Dispatch }
+import ./desk/drawers { Drawers }
 import ./desk/masthead { Masthead }
-import ./desk/panel { Panel }
-import ./desk/shop { Shop }
-import ./desk/stretches { StretchList }
 import ./map/chart { Chart }
 import ./office
 
@@ -15,9 +13,7 @@ view Page() {
     <main inert={office.is_catching_up}>
       <Dispatch/>
       <Chart/>
-      <Panel/>
-      <Shop/>
-      <StretchList/>
+      <Drawers/>
     </main>
     if office.is_catching_up {
       <p class="catching-up" role="status">

@@ -30,3 +30,8 @@ b { font-style: normal }
 @keyframes arrive {
   from { background: var(--gold) }
 }
+
+@media (max-width: 46rem) {
+  aside { min-height: 0; padding: 0.35rem 0.75rem; font-size: 0.875rem }
+  .seal { display: none }
+}

@@ -25,8 +25,17 @@ dd { margin: 0; font-size: 1.5rem; line-height: 1.1; white-space: nowrap }
 .tools button:hover { background: rgb(255 255 255 / 0.14) }
 .tools button:focus-visible { outline-color: var(--gold) }
 
+@media (max-width: 60rem) {
+  hgroup p { display: none }
+  dl { gap: 1.25rem }
+}
+
 @media (max-width: 46rem) {
-  dl { justify-content: space-between; gap: 0.75rem; width: 100% }
+  header { gap: 0 0.5rem; padding: 0.25rem 0.75rem 0.4rem }
+  h1 { font-size: 1.2rem }
+  .tools { gap: 0 }
+  .tools button { padding-inline: 0.4rem }
+  dl { order: 1; justify-content: space-between; gap: 0.75rem; width: 100% }
   dd { font-size: 1.25rem }
   #purse { min-width: 0 }
 }

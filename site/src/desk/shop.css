@@ -47,6 +47,6 @@ button {
 button:enabled { border-color: #a8822a; background: var(--gold); color: var(--sepia); font-weight: bold }
 button:enabled:hover { background: #f5d884 }
 
-@media (max-width: 34rem) {
+@media (max-width: 70rem) {
   .shop { grid-template-columns: repeat(2, minmax(0, 1fr)) }
 }
