@@ -34,6 +34,8 @@ body {
   color: var(--sepia);
 }
 
+.desk * { --secondary: #e6d8b0 }
+
 .desk > main {
   display: grid;
   grid-template:

@@ -39,12 +39,12 @@ pub view FieldBook(on.close) {
   live lines =
     office.firm.plots.flat_map(plot => plot.account.entries.map(it => line(plot.stretch, it)))
   live columns = [
-    data_table.column("stretch", "Stretch"),
-    data_table.column("rod", "Rod", numeric: true),
-    data_table.column("steps", "Whole steps", numeric: true),
-    data_table.column("gap", "Final gap", numeric: true),
-    data_table.column("length", "Length", numeric: true),
-    data_table.column("pay", "Paid", numeric: true),
+    data_table.column("stretch", "Stretch", width: 150),
+    data_table.column("rod", "Rod", width: 80, numeric: true),
+    data_table.column("steps", "Whole steps", width: 125, numeric: true),
+    data_table.column("gap", "Final gap", width: 130, numeric: true),
+    data_table.column("length", "Length", width: 180, numeric: true),
+    data_table.column("pay", "Paid", width: 145, numeric: true),
   ]
   live book = data_table.table(@lines, it => "{it.stretch} {it.rod}", @columns, is_paged: false)
 
