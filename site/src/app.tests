@@ -1,5 +1,7 @@
 import test_tabs { css, wait }
-import ./helpers { figure, open_game }
+import ./helpers { figure, open_game, test_start }
+import ./rules/firms { firm_with }
+import ./rules/game { Game }
 
 with test_tabs
 
@@ -18,4 +20,10 @@ test "a first survey pays for its excess when it ends, and frees the surveyor" {
   expect figure(tab, "#row-teeth .record") == "9.92 mi" and figure(tab, "#idle") == "1 of 1"
   expect figure(tab, "#row-teeth small") == "Needs a shorter rod"
   expect tab.is_disabled("Send to The Teeth") and tab.is_enabled("Send to Long Strand")
+}
+
+test "a busy firm survives being played at random" {
+  set_time_limit(120s)
+  tab = open_game(saved: Game { firm: firm_with(:furlong), clock: test_start })
+  tab.run_random_steps(80)
 }

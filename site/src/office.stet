@@ -21,6 +21,9 @@ live saved = storage.slot("game", Game {}, on.outside_change: load())
 
 var game: Game = @saved.value
 
+// When a save was last tried, so that full storage isn't tried again in every frame.
+var saved_at = 0
+
 // The pay that came in while the page was closed or hidden, until that has all been worked out.
 var back_pay: List<Payment>? = none
 
@@ -48,18 +51,23 @@ task keep_time {
   loop {
     _ = await Window.next_frame()
     work()
-    is_busy = @game.firm.steps_a_minute() > 0
-    if is_busy
-        and (@game.clock - @saved.value.clock).abs() > save_interval
-        and not @is_catching_up {
-      save()
-    }
+    if is_save_due() { save() }
   }
+}
+
+fn is_save_due() -> Bool {
+  is_busy = @game.firm.steps_a_minute() > 0
+  is_busy and not @is_catching_up and (@game.clock - @saved_at).abs() > save_interval
 }
 
 fn work() {
   time = now()
-  if @back_pay is none and time - @game.clock > least_absence { @back_pay = [] }
+  if @back_pay is none and time - @game.clock > least_absence {
+    // A tab that the browser had frozen may not have heard of another tab's saves.
+    @saved.read_again()
+    @back_pay = []
+  }
+
   payments = @game.run_until(time, most_steps: steps_per_frame)
   if edit @back_pay is some(earlier) {
     earlier.extend(payments)
@@ -82,7 +90,11 @@ fn welcome_back(payments: [Payment]) {
 }
 
 fn load() { @game = @saved.value }
-fn save() { @saved.set(@game) }
+
+fn save() {
+  @saved.set(@game)
+  @saved_at = @game.clock
+}
 
 pub fn select(stretch: Stretch) { @selected = stretch }
 

@@ -84,3 +84,26 @@ test "starting afresh asks first" {
   wait(1s)
   expect figure(tab, "#purse") == "£0" and figure(tab, "#coast") == "56.86 mi"
 }
+
+test "play goes on when nothing can be saved" {
+  tab = open_game()
+  tab.set_storage_full(true)
+  tab.click("Send to The Teeth")
+  wait(8s)
+  tab.click("Hire Miss Anning for £90")
+  expect figure(tab, "#purse") == "£132 18s 5½d" and figure(tab, "#idle") == "2 of 2"
+}
+
+test "a tab that was hidden has the orders that were given meanwhile" {
+  hidden = open_game()
+  hidden.click("Send to The Teeth")
+  hidden.hide()
+  other = open_game()
+  wait(8s)
+  other.click("Hire Miss Anning for £90")
+  other.close()
+  wait(1m)
+  hidden.show()
+  wait(1s)
+  expect figure(hidden, "#purse") == "£132 18s 5½d" and figure(hidden, "#idle") == "2 of 2"
+}

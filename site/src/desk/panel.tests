@@ -1,5 +1,7 @@
 import test_tabs { css, wait }
-import ../helpers { figure, open_game }
+import ../helpers { figure, open_game, test_start }
+import ../rules/firms { firm_with }
+import ../rules/game { Game }
 
 with test_tabs
 
@@ -48,4 +50,22 @@ test "a double click on Send orders one survey" {
   tab.double_click("Send to The Teeth")
   wait(30s)
   expect figure(tab, "#purse") == "£222 18s 5½d"
+}
+
+test "changing rods on an unfinished survey warns first, and starts from the beginning" {
+  firm = firm_with(:half_mile)
+  var game = Game { firm, clock: test_start }
+  expect game.firm.send(:teeth, :half_mile)
+  _ = game.firm.work(4000)
+  game.firm.recall(:teeth)
+  expect game.firm.send(:gannet, :half_mile) and game.firm.send(:loch, :half_mile)
+  expect game.firm.send(:stair, :half_mile)
+  _ = game.firm.work(60_000)
+  tab = open_game(saved: game)
+  tab.click("Buy quarter-mile rod for £350")
+  expect tab.value("Rod") == "half_mile" and tab.count(css("#caution")) == 0
+  tab.type("Rod", "quarter-mile rod")
+  expect figure(tab, "#caution") == "This pulls up the pegs of the unfinished half-mile survey."
+  tab.click("Survey it")
+  expect figure(tab, ".tally") == "0 steps × ¼ mi = 0.00 mi so far"
 }

@@ -1,5 +1,5 @@
-import test_tabs { BrowserTab, TestColor, css, open_tab, wait }
-import ../helpers { open_game }
+import test_tabs { BrowserTab, TestColor, css, open_blank_tab, wait }
+import ../helpers { figure, open_game }
 
 with test_tabs
 
@@ -19,4 +19,41 @@ test "the chart opens on land with sea around it, and can be dragged" {
   tab.pointer_up()
   wait(1s)
   expect tab.color_at(canvas, x, y) == sea and tab.color_at(canvas, x - 230.0, y - 220.0) == paper
+}
+
+test "a drag that's interrupted lets go of the chart, and selects nothing" {
+  tab = open_blank_tab()
+  tab.add_touch_screen()
+  tab.set_reduced_motion(true)
+  tab.visit("/")
+  canvas = css("canvas")
+  tab.finger_down(canvas, 300.0, 300.0)
+  tab.finger_move(canvas, 310.0, 320.0)
+  tab.cancel_touch()
+  wait(200ms)
+  before = colors_across(tab)
+  tab.point_at(canvas, 100.0, 100.0)
+  wait(200ms)
+  expect colors_across(tab) == before and figure(tab, "h2") == "The Teeth"
+}
+
+fn colors_across(tab: BrowserTab) -> List<TestColor> {
+  List.filled_by(30, i => tab.color_at(css("canvas"), F64(20 * i), 250.0))
+}
+
+test "the chart is the same after a zoom to the rocks and back, and after a reload" {
+  tab = open_game()
+  first = colors_across(tab)
+  while tab.is_enabled("Zoom in") {
+    tab.click("Zoom in")
+    wait(250ms)
+  }
+
+  expect colors_across(tab) != first
+  tab.click("Show all")
+  wait(1s)
+  expect colors_across(tab) == first
+  tab.reload()
+  wait(1s)
+  expect colors_across(tab) == first
 }
