@@ -34,7 +34,14 @@ body {
   color: var(--sepia);
 }
 
-.desk * { --secondary: #e6d8b0 }
+/* The look's own buttons, dialogs and tables are made of the same paper as the rest. */
+.desk * {
+  --background: var(--vellum);
+  --card: var(--vellum);
+  --popover: var(--vellum);
+  --secondary: #e6d8b0;
+  --border: var(--rule);
+}
 
 .desk > main {
   display: grid;

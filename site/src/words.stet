@@ -10,11 +10,6 @@ pub fn exact_length(inches: Int) -> Text {
   if inches == 0 { "0 in" } else { join_parts(parts) }
 }
 
-// In miles, unless that would hide most of it.
-pub fn length(inches: Int) -> Text {
-  if inches >= mile / 10 { miles(inches) } else { exact_length(inches) }
-}
-
 fn join_parts(parts: [(Int, Str)]) -> Text {
   parts.filter(part => part.0 > 0).map(((count, unit)) => "{count.with_commas()}{unit}").join(" ")
 }
@@ -41,10 +36,11 @@ pub fn money(farthings: Int) -> Text {
   "{pounds(farthings)} {small_change(farthings)}".trim()
 }
 
-// A forecast is given only in its largest coin.
+// A forecast is given only in its largest coin. That's spelled out, since "3s" reads as a time.
 pub fn rough_money(farthings: Int) -> Text {
   if farthings >= pound { return pounds(farthings) }
-  if farthings >= shilling { "{farthings / shilling}s" } else { "{farthings / penny}d" }
+  if farthings >= shilling { return (farthings / shilling).with_noun("shilling") }
+  (farthings / penny).with_noun("penny", "pence")
 }
 
 // How long so many steps and a final gap take, at a pace in steps a minute.
@@ -62,10 +58,14 @@ pub fn walking_time(steps: Int, pace: Int) -> Text {
 expect miles(769_790) == "12.15 mi"
 expect exact_length(769_790) == "12 mi 789 ft 2 in"
 expect exact_length(63_360 + 5) == "1 mi 5 in"
-expect length(3618) == "301 ft 6 in"
+expect exact_length(3618) == "301 ft 6 in"
 expect money(214_006) == "£222 18s 5½d"
 expect money(1000 * 960 + 1) == "£1,000 ¼d"
 expect money(0) == "£0" and money(960) == "£1" and money(52) == "1s 1d"
-expect rough_money(1919) == "£1" and rough_money(959) == "19s" and rough_money(47) == "11d"
+
+expect rough_money(1919) == "£1"
+  and rough_money(959) == "19 shillings"
+  and rough_money(47) == "11 pence"
+
 expect walking_time(9, 90) == "7 sec" and walking_time(299, 120) == "3 min"
 expect walking_time(757_423, 3600) == "3 hr 30 min"

@@ -5,6 +5,7 @@ import ../rules/geometry { Point }
 import ../rules/island { Stretch }
 import ../rules/plot { Job, Plot }
 import ../rules/rods { Rod }
+import ../rules/shore { Mark, last_mark }
 import ../rules/survey { Report }
 import ./camera { Camera }
 import ./ink { Pen, path_through }
@@ -31,6 +32,9 @@ pub fn paint(pen: Pen, camera: Camera, plot: Plot, is_selected: Bool, edit trail
 
   if newest is some(report) {
     paint_report(pen, camera, stretch, report, ink.red, edit trails)
+    if is_selected and is_too_short(report.rod, camera) {
+      paint_shore(pen, camera, stretch, last_mark)
+    }
   }
 
   if plot.job is some(job) { paint_job(pen, camera, stretch, job, edit trails) }
@@ -60,19 +64,16 @@ fn paint_report(
 
 fn paint_job(pen: Pen, camera: Camera, stretch: Stretch, job: Job, edit trails: Trails) {
   walk = job.walk
-  if not is_too_short(walk.rod, camera) {
-    return paint_steps(
-      pen,
-      camera,
-      trails.runs(stretch, walk.rod, walk.steps, camera.window()),
-      walk.rod,
-      ink.red,
-    )
-  }
+  if is_too_short(walk.rod, camera) { return paint_shore(pen, camera, stretch, walk.peg.mark) }
+  runs = trails.runs(stretch, walk.rod, walk.steps, camera.window())
+  paint_steps(pen, camera, runs, walk.rod, ink.red)
+}
 
+// Steps that are too small to see are shown by reddening the shore that they've covered.
+fn paint_shore(pen: Pen, camera: Camera, stretch: Stretch, until: Mark) {
   corners = stretch.shore().outline(camera.window(), least_rod / camera.scale)
-  passed = corners.filter(corner => corner.mark <= walk.peg.mark)
-  ink.stroke(pen, path_through(passed.map(corner => camera.to_screen(corner.point))), ink.red, 2.2)
+  passed = corners.filter(corner => corner.mark <= until)
+  ink.stroke(pen, path_through(passed.map(corner => camera.to_screen(corner.point))), ink.red, 2.0)
 }
 
 fn paint_steps(pen: Pen, camera: Camera, runs: [List<Point>], rod: Rod, color: Str) {
