@@ -1,5 +1,6 @@
 import widgets/dialog
 import widgets/toasts
+import widgets/tooltips
 import ./desk/dispatch { Dispatch }
 import ./desk/drawers { Drawers }
 import ./desk/masthead { Masthead }
@@ -22,5 +23,6 @@ view Page() {
     }
     <dialog.ConfirmDialog/>
     <toasts.ToastList/>
+    <tooltips.Tooltips/>
   </div>
 }

@@ -44,9 +44,13 @@ pub view Graph(account: Account) {
       <polyline class="line" points={large.points(@shared_axes.line(account))}/>
       for i, report in account.reports() key i {
         at = @shared_axes.place(report.rod, report.inches())
-        <circle class="measured" cx={large.x(at.x)} cy={large.y(at.y)} r="3.5">
-          <title>"{report.rod.title} rod: {words.miles(report.inches())}"</title>
-        </circle>
+        <circle
+          class="measured"
+          cx={large.x(at.x)}
+          cy={large.y(at.y)}
+          r="3.5"
+          data-tip="{report.rod.title} rod: {words.miles(report.inches())}"
+        />
       }
     </svg>
     <figcaption>{verdict(account)}</figcaption>
@@ -77,9 +81,13 @@ view Guesses(account: Account, axes: Axes) {
     if rod == axes.last_rod {
       <polyline class="onward" points={large.points([@from, at])}/>
     }
-    <circle class="guessed" cx={large.x(at.x)} cy={large.y(at.y)} r="3">
-      <title>"{rod.title} rod: perhaps {words.miles(guess.inches)}"</title>
-    </circle>
+    <circle
+      class="guessed"
+      cx={large.x(at.x)}
+      cy={large.y(at.y)}
+      r="3"
+      data-tip="{rod.title} rod: perhaps {words.miles(guess.inches)}"
+    />
   }
 }
 

@@ -18,6 +18,9 @@ test "the graph plots each length against its rod, and carries the line on" {
   expect tab.attribute(css("#row-teeth .line"), "points") == "3,21.8 23.8,12.4"
   expect figure(tab, "figcaption") == "Ragged: halving the rod adds about 30%."
   expect figure(tab, "#ware-rod p") == "½ mi long. The graphs suggest £196."
+  tab.hover(css(".guessed"))
+  wait(1s)
+  expect tab.is_visible("half-mile rod: perhaps 12.90 mi")
 }
 
 test "a beach's graph is flat" {

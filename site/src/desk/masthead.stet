@@ -34,7 +34,7 @@ pub view Masthead() {
       <button
         class="ghost icon"
         aria-label="Start afresh"
-        title="Start afresh"
+        data-tip="Start afresh"
         on.click={orders.start_afresh()}
       >
         <Icon name={icons.rotate_ccw}/>
