@@ -27,3 +27,13 @@ test "a busy firm survives being played at random" {
   tab = open_game(saved: Game { firm: firm_with(:furlong), clock: test_start })
   tab.run_random_steps(80)
 }
+
+test "a stretch's bar shows how far along the shore its surveyor has come" {
+  tab = open_game()
+  tab.click("Send to Long Strand")
+  wait(2200ms)
+
+  // The beach is nearly straight, and three of its 4.83 miles are done.
+  done = tab.bounding_box(css(".progress")).width / tab.bounding_box(css("#row-strand")).width
+  expect done.is_near(3.0 / 4.83, 0.1)
+}

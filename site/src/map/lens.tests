@@ -85,3 +85,26 @@ test "with a short rod the camera keeps the surveyor in the middle, until it's m
   wait(1s)
   expect tab.color_at(canvas, x, y) == coat
 }
+
+test "the final gap is dotted, from the last peg to the end" {
+  tab = open_game()
+  tab.click("Send to The Teeth")
+  wait(8s)
+  (shore, framed) = (Stretch.teeth.shore(), camera_on(tab, :teeth))
+  var walk = Walk(shore, :mile)
+  while walk.step(shore) is none {}
+  pixels =
+    List.filled_by(30, i => framed.to_screen(walk.peg.point.toward(shore.to, 0.3 + F64(i) / 75.0)))
+  expect 0 < pixels.count(pixel => is_red(tab.color_at(css("canvas"), pixel.x, pixel.y))) < 20
+}
+
+test "the scale bar is as long as a mile of the chart" {
+  tab = open_game()
+  tab.click("The Teeth")
+  wait(1s)
+  framed = camera_on(tab, :teeth)
+  (end, y) = (16.0 + 63_360.0 * framed.scale, framed.height - 16.0)
+  expect tab.color_at(css("canvas"), end - 2.0, y)
+    == TestColor { r: 0x3b, g: 0x30, b: 0x24, a: 255 }
+  expect tab.color_at(css("canvas"), end + 2.0, y).g > 150
+}
