@@ -2,7 +2,7 @@
 import storage
 import widgets/toasts
 import ./rules/catalogue { Ware }
-import ./rules/firm { Payment }
+import ./rules/firm { Firm, Payment }
 import ./rules/game { Game }
 import ./rules/island { Stretch }
 import ./rules/rods { Rod }
@@ -17,7 +17,7 @@ const save_interval = 15_000
 const least_absence = 5000
 
 // Another tab may be playing the same game, and its orders count here too.
-live saved = storage.slot("game", Game {}, on.outside_change: load())
+live saved = storage.slot("game", Game { firm: Firm() }, on.outside_change: load())
 
 var game: Game = @saved.value
 
@@ -119,7 +119,7 @@ pub fn set_clerk_on_duty(is_on_duty: Bool) {
 }
 
 pub fn start_afresh() {
-  @game = Game { clock: now() }
+  @game = Game { firm: Firm(), clock: now() }
   @back_pay = none
   @windfalls.clear()
   @selected = :teeth

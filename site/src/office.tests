@@ -62,7 +62,7 @@ test "two tabs share one firm, and can't spend or earn the same money twice" {
 }
 
 test "a save with money that no survey earned is refused" {
-  tab = open_game(saved: Game {})
+  tab = open_game(saved: Game { firm: Firm() })
   text = tab.stored(:local, "game") else panic("nothing was saved")
   tab.store(:local, "game", text.replace(`"purse":0`, `"purse":96000`))
   tab.reload()

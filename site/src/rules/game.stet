@@ -5,7 +5,7 @@ import ./clerk
 import ./firm { Firm, Payment }
 
 pub data Game {
-  firm: Firm = Firm(),
+  firm: Firm,
   clock: SafeInt = 0,  // In milliseconds since 1970.
   is_clerk_on_duty: Bool = true,
 }

@@ -37,12 +37,12 @@ test "the clerk leaves a recalled survey alone" {
 }
 
 test "nobody is sent without a clerk on duty" {
-  var off_duty = Game { firm: with_clerk, is_clerk_on_duty: false }, unhired = Game {}
+  var off_duty = Game { firm: with_clerk, is_clerk_on_duty: false }, unhired = Game { firm: Firm() }
   expect off_duty.run_until(3_600_000).is_empty() and unhired.run_until(3_600_000).is_empty()
 }
 
 test "work goes on after the clock is set back" {
-  var game = Game { clock: 1_000_000 }
+  var game = Game { firm: Firm(), clock: 1_000_000 }
   expect game.firm.send(:teeth, :mile)
   expect game.run_until(5000).is_empty() and game.run_until(11_000).is_empty()
   expect game.run_until(12_000).size == 1
