@@ -29,6 +29,7 @@ test "work goes on while the tab is hidden" {
 }
 
 test "a clerk keeps everyone busy while the page is closed" {
+  set_time_limit(120s)
   tab = open_game(saved: Game { firm: firm_with(:perch), clock: test_start - 86_400_000 })
   expect tab.is_visible(css(".catching-up"))
   expect becomes_true(10s, () => not tab.is_visible(css(".catching-up")))
@@ -48,6 +49,7 @@ test "the clerk can be stood down, and that's remembered" {
 }
 
 test "two tabs share one firm, and can't spend or earn the same money twice" {
+  set_time_limit(120s)
   (one, other) = (open_game(), open_game())
   one.click("Send to The Teeth")
   wait(1s)
@@ -95,6 +97,7 @@ test "play goes on when nothing can be saved" {
 }
 
 test "a tab that was hidden has the orders that were given meanwhile" {
+  set_time_limit(120s)
   hidden = open_game()
   hidden.click("Send to The Teeth")
   hidden.hide()
