@@ -1,0 +1,133 @@
+import test_tabs { BrowserTab, css, wait }
+import ../helpers { figure, open_game, test_start }
+import ../rules/firm { Firm }
+import ../rules/game { Game }
+import ../rules/island { Stretch }
+
+const outrun = "Already longer than the graph suggested."
+
+fn survey(edit firm: Firm, stretch: Stretch, rod: Rod) {
+  if not firm.send(stretch, rod) { panic("nobody was sent") }
+  while firm.work(3_600_000).is_empty() {}
+}
+
+// A firm with a half-mile rod, and the pace that it began with. It has been to these stretches and
+// the first two with the mile rod.
+fn young_firm(also: [Stretch]) -> Firm {
+  var firm = Firm()
+  for stretch in [Stretch.teeth, :gannet] + also { survey(edit firm, stretch, :mile) }
+  if not firm.buy(:rod) { panic("the next rod is too dear") }
+  firm
+}
+
+// A firm with a fathom rod and stout boots, which left Giant's Marbles alone after the furlong rod.
+fn firm_back_at_marbles() -> Firm {
+  var firm = Firm()
+  while firm.outfit.rod != :fathom {
+    rod = firm.outfit.rod
+    for stretch in Stretch.all {
+      if stretch == :marbles and rod.inches < Rod.furlong.inches { continue }
+      survey(edit firm, stretch, rod)
+    }
+
+    if not firm.buy(:rod) { panic("the next rod is too dear") }
+  }
+
+  if not firm.buy(:kit) { panic("the boots are too dear") }
+  firm
+}
+
+// Opens the panel on a survey that has just taken so many steps.
+fn open_survey(take firm: Firm, stretch: Stretch, rod: Rod, steps: Int) -> BrowserTab {
+  if not firm.send(stretch, rod) { panic("nobody was sent") }
+  _ = firm.work(u32((steps * 60_000).ceil_div(firm.outfit.kit.pace)))
+  tab = open_game(saved: Game { firm, clock: test_start })
+  tab.click(stretch.title)
+  tab
+}
+
+test "a survey that's within its graph's guess gives the time that's left" with test_tabs {
+  set_time_limit(120s)
+  firm = firm_back_at_marbles()
+  expect firm.plot(:marbles).account.record == 326_324 and firm.outfit.kit.pace == 120
+  tab = open_survey(firm, :marbles, :fathom, 4000)
+  expect figure(tab, ".tally") == "4,000 steps × 6 ft = 4.55 mi so far"
+  expect figure(tab, "#outlook") == "Expect about £22 in 7 min."
+}
+
+test "the step that outruns the graph swaps the time for the least pay" with test_tabs {
+  set_time_limit(120s)
+  tab = open_survey(firm_back_at_marbles(), :marbles, :fathom, 4838)
+  expect figure(tab, "#row-marbles small") == "Mr Pym, step 4,838"
+  expect figure(tab, "#outlook") == "Expect about £22 in 1 sec."
+  wait(500ms)
+  expect figure(tab, "#row-marbles small") == "Mr Pym, step 4,839"
+  expect figure(tab, "#outlook") == "{outrun} It will pay at least £23."
+}
+
+test "a recalled survey keeps its least pay, but only for its own rod" with test_tabs {
+  set_time_limit(120s)
+  firm = firm_back_at_marbles()
+  tab = open_survey(firm, :marbles, :fathom, 8010)
+  expect figure(tab, ".tally") == "8,010 steps × 6 ft = 9.10 mi so far"
+  expect figure(tab, "#outlook") == "{outrun} It will pay at least £260."
+  expect figure(tab, "#purse") == words.money(firm.purse)
+  tab.click("Recall")
+  expect tab.is_enabled("Carry on")
+  expect figure(tab, "#advice") == "{outrun} It will pay at least £260."
+  tab.reload()
+  wait(1s)
+  tab.click("Giant's Marbles")
+  expect figure(tab, "#row-marbles small") == "Called off, step 8,010"
+  expect figure(tab, "#advice") == "{outrun} It will pay at least £260."
+  tab.type("Rod", "perch rod")
+  expect figure(tab, "#advice") == "The graph suggests about £17 in 14 min."
+  tab.type("Rod", "fathom rod")
+  expect figure(tab, "#advice") == "{outrun} It will pay at least £260."
+}
+
+test "the least pay at the last step lacks only the final gap" with test_tabs {
+  set_time_limit(120s)
+  tab = open_survey(firm_back_at_marbles(), :marbles, :fathom, 12_844)
+  expect figure(tab, "#row-marbles small") == "Mr Pym, step 12,844"
+  expect figure(tab, "#outlook") == "{outrun} It will pay at least £623."
+  wait(1s)
+  expect tab.texts(css("#report dd"))[1] == "+ 5 ft 5 in"
+  expect figure(tab, "#report dd.pay") == "£623 8s 11¼d"
+}
+
+test "the least pay grows with each step" with test_tabs {
+  tab = open_survey(young_firm([:loch]), :loch, :half_mile, 15)
+  expect figure(tab, "#outlook") == "Expect about £16 in 1 sec."
+  wait(750ms)
+  expect figure(tab, "#row-loch small") == "Mr Pym, step 16"
+  expect figure(tab, "#outlook") == "{outrun} It will pay at least £40."
+  wait(1250ms)
+  expect figure(tab, "#row-loch small") == "Mr Pym, step 18"
+  expect figure(tab, "#outlook") == "{outrun} It will pay at least £106."
+  wait(1s)
+  expect figure(tab, "#report dd.pay") == "£138 2¼d"
+}
+
+test "a survey that has outrun its graph but not the record promises nothing" with test_tabs {
+  var firm = young_firm([])
+  survey(edit firm, :wreckers, :half_mile)
+  expect firm.plot(:wreckers).account.record == 735_968
+  tab = open_survey(firm, :wreckers, :mile, 10)
+  expect figure(tab, "#row-wreckers small") == "Mr Pym, step 10"
+  expect figure(tab, "#outlook") == outrun
+  wait(750ms)
+  expect figure(tab, "#row-wreckers small") == "Mr Pym, step 11"
+  expect figure(tab, "#outlook") == outrun
+  wait(1s)
+  expect figure(tab, "#report dd.pay") == "£0"
+}
+
+test "a stretch with only the old chart's point has no guess to outrun" with test_tabs {
+  // Nine miles is well past the old chart's 6.54.
+  tab = open_survey(Firm(), :teeth, :mile, 9)
+  expect figure(tab, ".tally") == "9 steps × 1 mi = 9.00 mi so far"
+  expect tab.count(css("#outlook")) == 0
+  tab.click("Recall")
+  expect figure(tab, "#advice") == "One survey will show which way the graph goes."
+}
