@@ -45,8 +45,8 @@ view UnderWay(plot: Plot, job: Job, who: Str) {
     <p class="tally">
       "{@steps.with_noun("step")} × {@rod.short_title} = {words.miles(@steps * @rod.inches)} so far"
     </p>
-    if prospect(plot, @rod, office.firm.outfit.kit.pace) is some(guess) {
-      <p class="hint" id="outlook">"Expect about {guess}."</p>
+    if prospect(plot, @rod, office.firm.outfit.kit.pace, "Expect about") is some(outlook) {
+      <p class="hint" id="outlook">{outlook}</p>
     }
     <div class="row">
       <button class="small" on.click={orders.visit(plot.stretch)}>"Watch"</button>
@@ -88,8 +88,8 @@ view NextSurvey(plot: Plot) {
 
 fn advice(plot: Plot, rod: Rod, pace: Int) -> Text {
   if plot.account.has_used(rod) { return "This rod has found all that it can here." }
-  guess = prospect(plot, rod, pace) else return "One survey will show which way the graph goes."
-  "The graph suggests about {guess}."
+  prospect(plot, rod, pace, "The graph suggests about")
+    else "One survey will show which way the graph goes."
 }
 
 // The arithmetic of a report, set out as a clerk would.

@@ -1,12 +1,16 @@
 // A few words on what a survey is likely to bring.
-import ../rules/forecast { forecast }
+import ../rules/outlook { outlook }
 import ../rules/plot { Plot }
 import ../rules/rods { Rod }
 import ../words
 
-// The pay and the time still to go, if the graph gives any idea of them.
-pub fn prospect(plot: Plot, rod: Rod, pace: Int) -> Text? {
-  guess = try forecast(plot.account, rod)
-  taken = if plot.job is some(job) and job.walk.rod == rod { Int(job.walk.steps) } else { 0 }
-  "{words.rough_money(guess.pay)} in {words.walking_time(max(0, guess.steps - taken), pace)}"
+// What the panel says, if the graph gives any idea. A guess comes after `opening`.
+pub fn prospect(plot: Plot, rod: Rod, pace: Int, opening: Str) -> Text? {
+  match try outlook(plot, rod) {
+    :guess(pay, steps_left) => "{opening} {pay_and_time(pay, steps_left, pace)}."
+  }
+}
+
+pub fn pay_and_time(pay: Int, steps: Int, pace: Int) -> Text {
+  "{words.rough_money(pay)} in {words.walking_time(steps, pace)}"
 }

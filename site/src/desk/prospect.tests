@@ -1,8 +1,10 @@
 import test_tabs { BrowserTab, css, wait }
 import ../helpers { figure, open_game, test_start }
 import ../rules/firm { Firm }
+import ../rules/forecast { forecast }
 import ../rules/game { Game }
 import ../rules/island { Stretch }
+import ../rules/plot { effort_per_step }
 
 const outrun = "Already longer than the graph suggested."
 
@@ -130,4 +132,47 @@ test "a stretch with only the old chart's point has no guess to outrun" with tes
   expect tab.count(css("#outlook")) == 0
   tab.click("Recall")
   expect figure(tab, "#advice") == "One survey will show which way the graph goes."
+}
+
+// The shorter rods take too many steps to read the words at each one.
+type QuickRod = Rod where it != :league and it.inches >= Rod.bolt.inches
+
+test "the words are true at every step, on any shore and with rods in any order" (
+  stretch: Stretch,
+  rods: List<QuickRod>,
+) {
+  var plot = Plot(stretch)
+  for rod in rods {
+    if not plot.account.has_used(rod) { read_each_step(edit plot, rod) }
+  }
+}
+
+// Makes a whole survey, and holds what's said at each step against the graph and the final pay.
+fn read_each_step(edit plot: Plot, rod: Rod) {
+  graph = forecast(plot.account, rod)
+  record = plot.account.record
+  var inches = 0, most_promised = 0
+  plot.begin(rod, :pym)
+  loop {
+    said = prospect(plot, rod, 90, "About")
+    match graph {
+      none => expect said is none
+      some(guess) if inches <= guess.inches => {
+        time = words.walking_time((guess.inches - inches) / rod.inches, 90)
+        expect said == "About {words.rough_money(guess.pay)} in {time}."
+      }
+      some(_) if inches - record < 4 => expect said == outrun
+      some(_) => {
+        expect said == "{outrun} It will pay at least {words.rough_money(inches - record)}."
+        most_promised = max(most_promised, inches - record)
+      }
+    }
+
+    if plot.work(effort_per_step) is some(entry) {
+      expect entry.pay >= most_promised
+      return
+    }
+
+    inches += rod.inches
+  }
 }

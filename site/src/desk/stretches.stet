@@ -1,12 +1,13 @@
 // The list of stretches, for comparing them and sending people out quickly.
 import ../office
 import ../rules/catalogue { Outfit }
+import ../rules/forecast { forecast }
 import ../rules/island { Stretch }
 import ../rules/plot { Plot }
 import ../words
 import ./graph { Sparkline }
 import ./orders
-import ./prospect { prospect }
+import ./prospect { pay_and_time }
 
 pub view StretchList() {
   <section class="stretches" aria-label="Stretches of shore">
@@ -63,6 +64,6 @@ fn status(plot: Plot, outfit: Outfit) -> Text {
     return if outfit.rod == :foot { "Measured to the foot" } else { "Needs a shorter rod" }
   }
 
-  guess = prospect(plot, outfit.rod, outfit.kit.pace) else return "Not yet surveyed"
-  "About {guess}"
+  guess = forecast(plot.account, outfit.rod) else return "Not yet surveyed"
+  "About {pay_and_time(guess.pay, guess.steps, outfit.kit.pace)}"
 }

@@ -36,6 +36,11 @@ pub fn Plot.new(stretch: Stretch) -> Plot {
 
 pub fn Plot.surveyor(self) -> Surveyor? { (try @job).surveyor }
 
+// The whole steps so far of the unfinished survey, if that's with this rod.
+pub fn Plot.steps_with(self, rod: Rod) -> Size {
+  if @job is some(job) and job.walk.rod == rod { job.walk.steps } else { 0 }
+}
+
 // Carries on from the last peg if that was made with this rod, and otherwise starts afresh.
 pub fn Plot.begin(edit self, rod: Rod, surveyor: Surveyor) {
   if edit @job is some(job) and job.walk.rod == rod {
