@@ -1,14 +1,18 @@
+import json
 import test_tabs { BrowserTab, css, wait }
 import ../helpers { figure, open_game, test_start }
+import ../rules/account { Account }
 import ../rules/firm { Firm }
 import ../rules/forecast { forecast }
 import ../rules/game { Game }
 import ../rules/island { Stretch }
 import ../rules/plot { effort_per_step }
+import ../rules/survey { Report }
+import ../rules/units { mile }
 
 const outrun = "Already longer than the graph suggested."
 
-fn survey(edit firm: Firm, stretch: Stretch, rod: Rod) {
+fn complete(edit firm: Firm, stretch: Stretch, rod: Rod) {
   if not firm.send(stretch, rod) { panic("nobody was sent") }
   while firm.work(3_600_000).is_empty() {}
 }
@@ -17,7 +21,7 @@ fn survey(edit firm: Firm, stretch: Stretch, rod: Rod) {
 // the first two with the mile rod.
 fn young_firm(also: [Stretch]) -> Firm {
   var firm = Firm()
-  for stretch in [Stretch.teeth, :gannet] + also { survey(edit firm, stretch, :mile) }
+  for stretch in [Stretch.teeth, :gannet] + also { complete(edit firm, stretch, :mile) }
   if not firm.buy(:rod) { panic("the next rod is too dear") }
   firm
 }
@@ -29,7 +33,7 @@ fn firm_back_at_marbles() -> Firm {
     rod = firm.outfit.rod
     for stretch in Stretch.all {
       if stretch == :marbles and rod.inches < Rod.furlong.inches { continue }
-      survey(edit firm, stretch, rod)
+      complete(edit firm, stretch, rod)
     }
 
     if not firm.buy(:rod) { panic("the next rod is too dear") }
@@ -113,7 +117,7 @@ test "the least pay grows with each step" with test_tabs {
 
 test "a survey that has outrun its graph but not the record promises nothing" with test_tabs {
   var firm = young_firm([])
-  survey(edit firm, :wreckers, :half_mile)
+  complete(edit firm, :wreckers, :half_mile)
   expect firm.plot(:wreckers).account.record == 735_968
   tab = open_survey(firm, :wreckers, :mile, 10)
   expect figure(tab, "#row-wreckers small") == "Mr Pym, step 10"
@@ -132,6 +136,28 @@ test "a stretch with only the old chart's point has no guess to outrun" with tes
   expect tab.count(css("#outlook")) == 0
   tab.click("Recall")
   expect figure(tab, "#advice") == "One survey will show which way the graph goes."
+}
+
+// The words after four miles of steps, where the graph is flat and so many inches short of that.
+fn words_when_over_by(inches: Int) -> Text? {
+  length = 4 * mile - inches
+  var account = Account(Report { rod: :league, steps: 1, gap: length - 3 * mile })
+  _ = account.file(Report { rod: :mile, steps: u32(length / mile), gap: length % mile })
+  var plot = Plot(:teeth)
+  plot.begin(:half_mile, :pym)
+  _ = plot.work(8 * effort_per_step)
+
+  // No real shore gives such a graph, so it's put into a saved copy.
+  saved = json.encode(plot).replace(json.encode(plot.account), json.encode(account))
+  prospect(json.decode<Plot>(saved), :half_mile, 90, "About")
+}
+
+test "a tie with the graph keeps its guess, and a sum is given from a penny up" {
+  expect words_when_over_by(0) == "About 0 pence in 1 sec."
+  expect words_when_over_by(1) == outrun and words_when_over_by(3) == outrun
+  expect words_when_over_by(4) == "{outrun} It will pay at least 1 penny."
+  expect words_when_over_by(959) == "{outrun} It will pay at least 19 shillings."
+  expect words_when_over_by(960) == "{outrun} It will pay at least £1."
 }
 
 // The shorter rods take too many steps to read the words at each one.

@@ -24,6 +24,12 @@ pub type Plot {
   pub readonly account: Account,
   pub readonly job: Job?,
 }
+  // Until a survey ends or its pegs are pulled up, what it's sure to pay never falls.
+  claim every method {
+    if old @job is some(was) and @job is some(now) and was.walk.rod == now.walk.rod {
+      @least_pay(now.walk.rod) >= old @least_pay(was.walk.rod)
+    }
+  }
 
 pub Plot is Json
 
@@ -39,6 +45,11 @@ pub fn Plot.surveyor(self) -> Surveyor? { (try @job).surveyor }
 // The whole steps so far of the unfinished survey, if that's with this rod.
 pub fn Plot.steps_with(self, rod: Rod) -> Size {
   if @job is some(job) and job.walk.rod == rod { job.walk.steps } else { 0 }
+}
+
+// What those steps have earned already, at a farthing for each inch over the record.
+pub fn Plot.least_pay(self, rod: Rod) -> Int {
+  max(0, @steps_with(rod) * rod.inches - @account.record)
 }
 
 // Carries on from the last peg if that was made with this rod, and otherwise starts afresh.
@@ -66,6 +77,9 @@ pub fn Plot.work(edit self, effort: Size) -> Entry? {
   } else {
     identical(@account, old @account) and @surveyor() == old @surveyor()
   }
+
+  // Neither more steps nor the final pay come to less than the survey was sure of.
+  claim every rod: Rod { (result?.pay else @least_pay(rod)) >= old @least_pay(rod) }
 
   job = try @job
   surveyor = try job.surveyor
