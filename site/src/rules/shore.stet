@@ -133,11 +133,34 @@ spec fn point_at(span: Span, mark: Int) -> Point {
   if mark < after.first { point_at(before, mark) } else { point_at(after, mark) }
 }
 
+// The straight piece of shore that a mark is on.
+pub spec fn piece_at(span: Span, mark: Int) -> Span {
+  decreases span.last - span.first
+
+  claim result.is_straight() and span.first <= result.first and result.last <= span.last
+  claim if span.first <= mark < span.last { result.first <= mark < result.last }
+
+  if span.is_straight() { return span }
+  (before, after) = span.halves()
+  if mark < after.first { piece_at(before, mark) } else { piece_at(after, mark) }
+}
+
+// Surveyors go by pieces and the map goes by corners, and those are one and the same shore.
+pub proof fn pieces_start_at_corners(span: Span, mark: Int) {
+  require span.first <= mark < span.last
+
+  claim identical(piece_at(span, mark).from, point_at(span, mark))
+}
+
 // The corners to draw, in order, leaving out the span's far end. Inside `window`, they're at most
 // `detail` apart, or else they're the ends of a straight piece.
 pub fn Span.outline(self, window: Disc, detail: F64) -> List<Corner> {
   // Zooming and panning choose which corners are shown, and never where one is.
   claim every corner in result { identical(corner.point, point_at(self, corner.mark)) }
+
+  // They run along the shore from its start, and never double back.
+  claim result.size > 0 and result[0].mark == @first
+  claim every i in 1..result.size { result[i - 1].mark < result[i].mark }
 
   var corners = List<Corner>()
   @add_corners(window, detail, edit corners)
@@ -145,7 +168,8 @@ pub fn Span.outline(self, window: Disc, detail: F64) -> List<Corner> {
 }
 
 fn Span.add_corners(self, window: Disc, detail: F64, edit corners: List<Corner>) {
-  claim corners.size > old corners.size
+  claim corners.size > old corners.size and corners[old corners.size].mark == @first
+  claim every i in old corners.size + 1..corners.size { corners[i - 1].mark < corners[i].mark }
   claim every i in 0..old corners.size { identical(corners[i], (old corners)[i]) }
   claim every i in old corners.size..corners.size {
     @first <= corners[i].mark < @last

@@ -3,7 +3,7 @@
 import json { Json }
 import ./geometry { Disc, Point }
 import ./rods { Rod }
-import ./shore { Mark, Span }
+import ./shore { Mark, Span, piece_at }
 
 // What a finished survey hands in. The gap is from the last peg to the end, in whole inches.
 pub data Report { rod: Rod, steps: u32, gap: Int } where 0 <= gap < rod.inches
@@ -23,7 +23,13 @@ pub Peg is Json
 pub type Walk { pub readonly rod: Rod, pub readonly peg: Peg, pub readonly steps: u32 }
 pub Walk is Json
 
+spec fn is_on(shore: Span, peg: Peg) -> Bool { piece_at(shore, peg.mark).first == peg.mark }
+
 pub fn Walk.new(shore: Span, rod: Rod) -> Walk {
+  claim result.rod == rod and result.steps == 0
+  claim identical(result.peg.point, shore.from) and result.peg.mark == shore.first
+  claim is_on(shore, result.peg)
+
   Walk { rod, peg: Peg { mark: shore.first, point: shore.from }, steps: 0 }
 }
 
@@ -38,6 +44,15 @@ pub fn Walk.step(edit self, shore: Span) -> Report? {
       and report.steps == old @steps
       and identical(self, old self)
       and F64(report.gap) == @peg.point.distance_to(shore.to).floor()
+  }
+
+  // A step never goes back. It leaves the piece that it started on, unless that piece reaches a
+  // whole rod from the peg, as none on the island does.
+  claim if result is none and is_on(shore, old @peg) {
+    is_on(shore, @peg)
+      and @peg.mark >= old @peg.mark
+      and (@peg.mark > old @peg.mark
+        or not ((old @peg.point).distance_to(piece_at(shore, old @peg.mark).to) < F64(@rod.inches)))
   }
 
   swing = Disc { center: @peg.point, radius: F64(@rod.inches) }
@@ -58,7 +73,13 @@ pub fn Walk.step(edit self, shore: Span) -> Report? {
 fn first_exit(span: Span, start: Mark, swing: Disc) -> Peg? {
   require start < span.last
 
-  claim if result is some(peg) { peg.mark < span.last }
+  claim if result is some(peg) {
+    span.first <= peg.mark < span.last
+      and is_on(span, peg)
+      and peg.mark >= piece_at(span, start).first
+      and not (swing.center.distance_to(piece_at(span, peg.mark).to) < swing.radius)
+  }
+
   claim if result is none { swing.center.distance_to(span.to) < swing.radius }
 
   ends_inside = swing.center.distance_to(span.to) < swing.radius

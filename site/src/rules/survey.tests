@@ -53,6 +53,35 @@ test "each step is one rod long, goes forward, and ends on the shore that the ma
   }
 }
 
+// Goes past every corner of `span`. Each walk has to step just when the shore gets a rod away from
+// its peg, and onto that very piece.
+fn follow_every_corner(shore: Span, span: Span, edit walks: List<Walk>) {
+  if not span.is_straight() {
+    (before, after) = span.halves()
+    follow_every_corner(shore, before, edit walks)
+    return follow_every_corner(shore, after, edit walks)
+  }
+
+  expect span.from.distance_to(span.to) <= 2.0
+  for edit walk in walks {
+    if walk.peg.point.distance_to(span.to) < F64(walk.rod.inches) { continue }
+    from = walk.peg
+    expect walk.step(shore) is none and walk.peg.mark == span.first and from.mark < span.first
+    expect from.point.distance_to(walk.peg.point).is_near(F64(walk.rod.inches), 1e-6)
+    by_peg = span.from.distance_to(walk.peg.point) + walk.peg.point.distance_to(span.to)
+    expect by_peg.is_near(span.size, 1e-6)
+  }
+}
+
+// There's only one island, so these are all of the steps that any game can take.
+test "every step of every survey goes one rod forward, to the first shore that the rod meets" {
+  set_time_limit(180s)
+  shore = each(Stretch.all).shore()
+  var walks = Rod.all.map(rod => Walk(shore, rod))
+  follow_every_corner(shore, shore, edit walks)
+  for edit walk in walks { expect walk.step(shore) is not none }
+}
+
 test "a shore that's shorter than the rod is all gap" {
   expect measure(short_shore(:beach, 7, 50), :chain) == Report { rod: :chain, steps: 0, gap: 600 }
 }
