@@ -52,6 +52,8 @@ pub table rod_pounds(rod: Rod) -> Size {
   :foot            => 3000
 }
 
+const clerk_pounds = 300
+
 // What the firm has bought: its shortest rod, its newest surveyor and its best kit.
 pub data Outfit {
   rod: Rod = :mile,
@@ -65,6 +67,14 @@ pub Outfit is Json
 pub fn Outfit.has_rod(self, rod: Rod) -> Bool { rod.inches >= @rod.inches }
 pub fn Outfit.employs(self, surveyor: Surveyor) -> Bool { Int(surveyor) <= Int(@surveyor) }
 
+// The listed prices of all that's in it.
+pub fn Outfit.pounds(self) -> Int {
+  Rod.all.sum(rod => if @has_rod(rod) { rod_pounds(rod) } else { 0 })
+    + Surveyor.all.sum(who => if @employs(who) { who.pounds } else { 0 })
+    + Kit.all.sum(kit => if Int(kit) <= Int(@kit) { kit.pounds } else { 0 })
+    + (if @has_clerk { clerk_pounds } else { 0 })
+}
+
 // The outfit with one more of this ware, or none if it has the last.
 pub fn Outfit.improved(self, ware: Ware) -> Outfit? {
   // Buying one thing never takes another away.
@@ -76,6 +86,29 @@ pub fn Outfit.improved(self, ware: Ware) -> Outfit? {
       and better != self
   }
 
+  // It's the very next of the ware that was asked for, it's really better, and nothing else
+  // changes.
+  claim if result is some(better) {
+    match ware {
+      :rod => better == Outfit { ..self, rod: better.rod }
+        and Int(better.rod) == Int(@rod) + 1
+        and better.rod.inches < @rod.inches
+      :surveyor => better == Outfit { ..self, surveyor: better.surveyor }
+        and Int(better.surveyor) == Int(@surveyor) + 1
+      :kit => better == Outfit { ..self, kit: better.kit }
+        and Int(better.kit) == Int(@kit) + 1
+        and better.kit.pace > @kit.pace
+      :clerk => better == Outfit { ..self, has_clerk: true } and not @has_clerk
+    }
+  }
+
+  claim (result is none) == match ware {
+    :rod => every rod: Rod { @has_rod(rod) }
+    :surveyor => every who: Surveyor { @employs(who) }
+    :kit => every kit: Kit { kit.pace <= @kit.pace }
+    :clerk => @has_clerk
+  }
+
   match ware {
     :rod => Outfit { ..self, rod: try @rod.next_shorter() }
     :surveyor => Outfit { ..self, surveyor: try Surveyor.all.get(Int(@surveyor) + 1) }
@@ -85,11 +118,17 @@ pub fn Outfit.improved(self, ware: Ware) -> Outfit? {
 }
 
 pub fn Outfit.offer(self, ware: Ware) -> Offer? {
+  // The price is that of the thing which is handed over.
+  claim (result is none) == (@improved(ware) is none)
+  claim if result is some(offer) and @improved(ware) is some(better) {
+    offer.pounds == better.pounds() - @pounds()
+  }
+
   Outfit { rod, surveyor, kit, .. } = try @improved(ware)
   match ware {
     :rod => Offer { title: "{rod.title} rod", pounds: rod_pounds(rod), needs: @rod }
     :surveyor => Offer { title: surveyor.title, pounds: surveyor.pounds, needs: surveyor.needs }
     :kit => Offer { title: kit.title, pounds: kit.pounds, needs: kit.needs }
-    :clerk => Offer { title: "Chief clerk", pounds: 300, needs: :furlong }
+    :clerk => Offer { title: "Chief clerk", pounds: clerk_pounds, needs: :furlong }
   }
 }

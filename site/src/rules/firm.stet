@@ -87,6 +87,11 @@ pub fn Firm.can_buy(self, ware: Ware) -> Bool {
 
 pub fn Firm.buy(edit self, ware: Ware) -> Bool {
   claim result == old @can_buy(ware)
+  claim result
+    == (old @outfit.offer(ware) is some(offer)
+      and (old @outfit).has_rod(offer.needs)
+      and offer.pounds * pound <= old @purse)
+  claim identical(@plots, old @plots)
   claim if result {
     old @outfit.improved(ware) == @outfit
       and old @outfit.offer(ware) is some(offer)

@@ -22,7 +22,7 @@ pub Rod is Json
 
 pub fn Rod.next_shorter(self) -> Rod? {
   claim (result is none) == (self == :foot)
-  claim if result is some(next) { next.inches < @inches }
+  claim if result is some(next) { next.inches < @inches and Int(next) == Int(self) + 1 }
 
   Rod.all.get(Int(self) + 1)
 }
