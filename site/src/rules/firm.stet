@@ -4,7 +4,7 @@ import ./account { Entry }
 import ./catalogue { Outfit, Surveyor, Ware }
 import ./island { Stretch, stretch_count }
 import ./money { pound }
-import ./plot { Plot }
+import ./plot { Plot, is_begun, is_recalled }
 import ./rods { Rod }
 
 pub type Firm {
@@ -37,12 +37,22 @@ pub Firm is Json
 
 pub fn Firm.new() -> Firm { Firm { plots: Stretch.all.map(stretch => Plot(stretch)) } }
 
-pub fn Firm.plot(self, stretch: Stretch) -> read Plot { @plots[Int(stretch)] }
+pub fn Firm.plot(self, stretch: Stretch) -> read Plot {
+  claim result.stretch == stretch
+
+  @plots[Int(stretch)]
+}
 
 // The length of the whole coast, in inches, by each stretch's record.
 pub fn Firm.coast(self) -> Int { @plots.sum(plot => plot.account.record) }
 
+pub spec fn Firm.is_idle(self, who: Surveyor) -> Bool {
+  Int(who) <= Int(@outfit.surveyor) and every plot in @plots { plot.surveyor() != who }
+}
+
 pub fn Firm.idle_surveyors(self) -> List<Surveyor> {
+  claim every who: Surveyor { result.has(who) == @is_idle(who) }
+
   Surveyor.all.filter(who => @outfit.employs(who) and @plots.all(plot => plot.surveyor() != who))
 }
 
@@ -55,6 +65,13 @@ pub type Obstacle = being_surveyed | no_such_rod | already_measured | nobody_idl
 
 // What stops this survey from being ordered, if anything does.
 pub fn Firm.obstacle(self, stretch: Stretch, rod: Rod) -> Obstacle? {
+  // No order that makes sense is refused.
+  claim (result is none)
+    == (@plots[Int(stretch)].surveyor() is none
+      and rod.inches >= @outfit.rod.inches
+      and not @plots[Int(stretch)].account.has_used(rod)
+      and any who: Surveyor { @is_idle(who) })
+
   plot = @plot(stretch)
   if plot.surveyor() is not none { return :being_surveyed }
   if not @outfit.has_rod(rod) { return :no_such_rod }
@@ -63,10 +80,23 @@ pub fn Firm.obstacle(self, stretch: Stretch, rod: Rod) -> Obstacle? {
   none
 }
 
+// Nothing has changed but the work on this stretch.
+spec fn differs_only_at(was: Firm, now: Firm, stretch: Stretch) -> Bool {
+  now.outfit == was.outfit
+    and now.purse == was.purse
+    and now.spent == was.spent
+    and every i in 0..stretch_count { i == Int(stretch) or identical(now.plots[i], was.plots[i]) }
+}
+
 // Sends out the first idle surveyor, unless there's an obstacle.
 pub fn Firm.send(edit self, stretch: Stretch, rod: Rod) -> Bool {
   claim result == (old @obstacle(stretch, rod) is none)
   claim if not result { identical(self, old self) }
+  claim if result {
+    is_begun((old @plots)[Int(stretch)], @plots[Int(stretch)], rod)
+  }
+
+  claim differs_only_at(old self, self, stretch)
   claim @purse == old @purse and @coast() == old @coast()
 
   if @obstacle(stretch, rod) is not none { return false }
@@ -75,6 +105,8 @@ pub fn Firm.send(edit self, stretch: Stretch, rod: Rod) -> Bool {
 }
 
 pub fn Firm.recall(edit self, stretch: Stretch) {
+  claim is_recalled((old @plots)[Int(stretch)], @plots[Int(stretch)])
+  claim differs_only_at(old self, self, stretch)
   claim @purse == old @purse and @coast() == old @coast()
 
   @plots[Int(stretch)].recall()

@@ -52,8 +52,35 @@ pub fn Plot.least_pay(self, rod: Rod) -> Int {
   max(0, @steps_with(rod) * rod.inches - @account.record)
 }
 
+// Someone has set out with `rod`: from the last peg if that was made with it, or else from the
+// start.
+pub spec fn is_begun(was: Plot, now: Plot, rod: Rod) -> Bool {
+  job = now.job else return false
+  is_from_right_place = if was.job is some(earlier) and earlier.walk.rod == rod {
+    identical(job.walk, earlier.walk) and job.effort == earlier.effort
+  } else {
+    identical(job.walk, Walk(was.stretch.shore(), rod)) and job.effort == 0
+  }
+
+  is_from_right_place
+    and job.walk.rod == rod
+    and job.surveyor is not none
+    and now.stretch == was.stretch
+    and identical(now.account, was.account)
+}
+
+// Nobody is there now, and the pegs and the account are as they were.
+pub spec fn is_recalled(was: Plot, now: Plot) -> Bool {
+  job = was.job else return identical(now, was)
+  identical(now.job, some(Job { ..job, surveyor: none }))
+    and now.stretch == was.stretch
+    and identical(now.account, was.account)
+}
+
 // Carries on from the last peg if that was made with this rod, and otherwise starts afresh.
 pub fn Plot.begin(edit self, rod: Rod, surveyor: Surveyor) {
+  claim is_begun(old self, self, rod) and @surveyor() == surveyor
+
   if edit @job is some(job) and job.walk.rod == rod {
     job.surveyor = surveyor
   } else {
@@ -62,6 +89,8 @@ pub fn Plot.begin(edit self, rod: Rod, surveyor: Surveyor) {
 }
 
 pub fn Plot.recall(edit self) {
+  claim is_recalled(old self, self)
+
   if edit @job is some(job) { job.surveyor = none }
 }
 
