@@ -4,7 +4,7 @@ import ./account { Entry }
 import ./catalogue { Outfit, Surveyor, Ware }
 import ./island { Stretch, stretch_count }
 import ./money { pound }
-import ./plot { Plot, is_begun, is_recalled }
+import ./plot { Plot, is_begun, is_recalled, is_worked }
 import ./rods { Rod }
 
 pub type Firm {
@@ -142,10 +142,42 @@ pub fn Firm.buy(edit self, ware: Ware) -> Bool {
 
 pub data Payment { stretch: Stretch, entry: Entry }
 
+pub spec fn entries_for(payments: [Payment], stretch: Int) -> [Entry] {
+  payments.filter(payment => Int(payment.stretch) == stretch).map(payment => payment.entry)
+}
+
 // Has everyone work for a while, and banks the pay for the surveys that they finish.
 pub fn Firm.work(edit self, milliseconds: u32) -> List<Payment> {
+  // The payments are just what the purse has gained, and that's just what the coast has.
+  claim result.sum(payment => payment.entry.pay) == @purse - old @purse
+  claim @purse - old @purse == @coast() - old @coast()
+  claim @outfit == old @outfit and @spent == old @spent
+
+  // Each new report has its payment, under the name of its own stretch.
+  claim every i in 0..stretch_count {
+    @plots[i].account.entries == (old @plots)[i].account.entries + entries_for(result, i)
+  }
+
+  // Everyone who's out works for all of that time, at the firm's pace.
+  claim every i in 0..stretch_count {
+    is_worked((old @plots)[i], @plots[i], milliseconds * @outfit.kit.pace)
+  }
+
   var payments = List<Payment>()
-  for stretch in Stretch.all {
+  for at, stretch in Stretch.all {
+    invariant payments.sum(payment => payment.entry.pay) == @purse - old @purse
+    invariant @purse - old @purse == @coast() - old @coast()
+    invariant @outfit == old @outfit and @spent == old @spent
+    invariant every i in 0..stretch_count {
+      @plots[i].account.entries == (old @plots)[i].account.entries + entries_for(payments, i)
+    }
+
+    invariant every i in 0..at {
+      is_worked((old @plots)[i], @plots[i], milliseconds * @outfit.kit.pace)
+    }
+
+    invariant every i in at..stretch_count { identical(@plots[i], (old @plots)[i]) }
+
     if @work_on(stretch, milliseconds) is some(entry) { payments.push(Payment { stretch, entry }) }
   }
 
@@ -156,6 +188,12 @@ fn Firm.work_on(edit self, stretch: Stretch, milliseconds: u32) -> Entry? {
   // The purse grows by just what the coast does.
   claim @purse - old @purse == @coast() - old @coast()
   claim @purse - old @purse == (result?.pay else 0)
+  claim @outfit == old @outfit and @spent == old @spent
+  claim every i in 0..stretch_count { i == Int(stretch) or identical(@plots[i], (old @plots)[i]) }
+  claim is_worked((old @plots)[Int(stretch)], @plots[Int(stretch)], milliseconds * @outfit.kit.pace)
+  claim @plots[Int(stretch)].account.entries
+    == (old @plots)[Int(stretch)].account.entries
+      + (if result is some(entry) { [entry] } else { [] })
 
   entry = try @plots[Int(stretch)].work(Int(milliseconds) * @outfit.kit.pace)
   @purse += entry.pay

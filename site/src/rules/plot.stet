@@ -19,6 +19,9 @@ pub Job is Json
 // How far along the stretch it has come, from 0 to 1.
 pub fn Job.progress(self) -> F64 { F64(@walk.peg.mark) / F64(last_mark) }
 
+// All the effort that has gone into it.
+pub spec fn Job.toil(self) -> Int { @walk.steps * effort_per_step + @effort }
+
 pub type Plot {
   pub readonly stretch: Stretch,
   pub readonly account: Account,
@@ -94,9 +97,29 @@ pub fn Plot.recall(edit self) {
   if edit @job is some(job) { job.surveyor = none }
 }
 
+// Just this much effort has been spent on the survey, if anyone was there. It can't have ended
+// before there was enough for every step and for the gap.
+pub spec fn is_worked(was: Plot, now: Plot, effort: Int) -> Bool {
+  before = was.job else return identical(now, was)
+  if before.surveyor is none { return identical(now, was) }
+  if now.job is some(after) {
+    return after.toil() == before.toil() + effort
+      and after.walk.rod == before.walk.rod
+      and after.surveyor == before.surveyor
+      and identical(now.account, was.account)
+  }
+
+  entry = now.account.entries.last() else return false
+  now.account.entries == was.account.entries + [entry]
+    and entry.report.rod == before.walk.rod
+    and (entry.report.steps + 1) * effort_per_step <= before.toil() + effort
+}
+
 // Has the surveyor spend some effort. If that finishes the survey, it's filed and the job ends.
 pub fn Plot.work(edit self, effort: Size) -> Entry? {
   claim @stretch == old @stretch
+  claim is_worked(old self, self, effort)
+  claim if result is some(entry) { @account.entries == old @account.entries + [entry] }
 
   // Only a finished survey is paid for, and only for its excess.
   claim if result is some(entry) {
@@ -115,8 +138,8 @@ pub fn Plot.work(edit self, effort: Size) -> Entry? {
   shore = @stretch.shore()
   total = job.effort + effort
   var walk = job.walk
-  for _ in 0..total / effort_per_step {
-    invariant walk.peg.mark < last_mark
+  for taken in 0..total / effort_per_step {
+    invariant walk.peg.mark < last_mark and walk.steps == job.walk.steps + taken
 
     if walk.step(shore) is some(report) {
       @job = none
