@@ -53,6 +53,7 @@ pub table rod_pounds(rod: Rod) -> Size {
 }
 
 const clerk_pounds = 300
+const clerk_needs = Rod.furlong
 
 // What the firm has bought: its shortest rod, its newest surveyor and its best kit.
 pub data Outfit {
@@ -67,6 +68,21 @@ pub Outfit is Json
 pub fn Outfit.has_rod(self, rod: Rod) -> Bool { rod.inches >= @rod.inches }
 pub fn Outfit.employs(self, surveyor: Surveyor) -> Bool { Int(surveyor) <= Int(@surveyor) }
 
+pub spec fn Outfit.includes(self, other: Outfit) -> Bool {
+  @has_rod(other.rod)
+    and @employs(other.surveyor)
+    and @kit.pace >= other.kit.pace
+    and (@has_clerk or not other.has_clerk)
+}
+
+// It has the first rod, and nothing that isn't on sale until a rod that it lacks.
+pub fn Outfit.could_be_bought(self) -> Bool {
+  @has_rod(:mile)
+    and @has_rod(@surveyor.needs)
+    and @has_rod(@kit.needs)
+    and (not @has_clerk or @has_rod(clerk_needs))
+}
+
 // The listed prices of all that's in it.
 pub fn Outfit.pounds(self) -> Int {
   Rod.all.sum(rod => if @has_rod(rod) { rod_pounds(rod) } else { 0 })
@@ -78,13 +94,7 @@ pub fn Outfit.pounds(self) -> Int {
 // The outfit with one more of this ware, or none if it has the last.
 pub fn Outfit.improved(self, ware: Ware) -> Outfit? {
   // Buying one thing never takes another away.
-  claim if result is some(better) {
-    better.has_rod(@rod)
-      and better.employs(@surveyor)
-      and better.kit.pace >= @kit.pace
-      and (better.has_clerk or not @has_clerk)
-      and better != self
-  }
+  claim if result is some(better) { better.includes(self) and better != self }
 
   // It's the very next of the ware that was asked for, it's really better, and nothing else
   // changes.
@@ -129,6 +139,6 @@ pub fn Outfit.offer(self, ware: Ware) -> Offer? {
     :rod => Offer { title: "{rod.title} rod", pounds: rod_pounds(rod), needs: @rod }
     :surveyor => Offer { title: surveyor.title, pounds: surveyor.pounds, needs: surveyor.needs }
     :kit => Offer { title: kit.title, pounds: kit.pounds, needs: kit.needs }
-    :clerk => Offer { title: "Chief clerk", pounds: clerk_pounds, needs: :furlong }
+    :clerk => Offer { title: "Chief clerk", pounds: clerk_pounds, needs: clerk_needs }
   }
 }

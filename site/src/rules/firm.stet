@@ -18,6 +18,8 @@ pub type Firm {
   // Every farthing came from an inch of new coast, and the firm is never in debt.
   claim @purse + @spent == @plots.sum(plot => plot.account.earned())
   claim @purse >= 0 and @spent >= 0
+  // All that it owns was on sale to it, and was paid for at the listed price.
+  claim @outfit.could_be_bought() and @spent == @outfit.pounds() * pound
   // Whoever is out on the shore has been hired, and isn't in two places at once.
   claim every plot in @plots {
     if plot.surveyor() is some(who) { @outfit.employs(who) }
@@ -31,6 +33,15 @@ pub type Firm {
   // Every survey that's under way is with a rod that the firm owns.
   claim every plot in @plots {
     if plot.job is some(job) { @outfit.has_rod(job.walk.rod) }
+  }
+  // So was every one that has been reported.
+  claim every plot in @plots {
+    every entry in plot.account.entries { @outfit.has_rod(entry.report.rod) }
+  }
+  // Nothing takes away a record, or anything that has been bought.
+  claim every method {
+    @outfit.includes(old @outfit)
+      and every i in 0..stretch_count { @plots[i].account.record >= (old @plots)[i].account.record }
   }
 
 pub Firm is Json

@@ -78,3 +78,20 @@ test "whatever is ordered, each report is the stretch's true measure" (orders: L
     }
   }
 }
+
+test "a saved firm can't own what it hasn't paid for, or use a rod on a stretch twice" {
+  var firm = Firm()
+  expect firm.send(:teeth, :mile) and firm.work(7000).size == 1 and firm.send(:loch, :mile)
+  saved = json.encode(firm)
+  expect json.try_decode<Firm>(saved) == firm
+  (honest, forged) = each(
+    (`"outfit":{"rod":"mile"`, `"outfit":{"rod":"foot"`),
+    (`"kit":"shoes"`, `"kit":"boots"`),
+    (`"has_clerk":false`, `"has_clerk":true`),
+    (`"walk":{"rod":"mile"`, `"walk":{"rod":"league"`),
+    (`"pay":214006}`, `"pay":214006},{"report":{"rod":"mile","steps":0,"gap":0},"pay":0}`),
+    (`"pay":214006}`, `"pay":214006},{"report":{"rod":"foot","steps":0,"gap":0},"pay":0}`),
+  )
+
+  expect saved.contains(honest) and json.try_decode<Firm>(saved.replace(honest, forged)) is none
+}

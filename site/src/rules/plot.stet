@@ -27,6 +27,13 @@ pub type Plot {
   pub readonly account: Account,
   pub readonly job: Job?,
 }
+  // A rod is used on a stretch only once.
+  claim if @job is some(job) { not @account.has_used(job.walk.rod) }
+  claim every entry in @account.entries { entry.report.rod != @account.old_chart.rod }
+  // allow(slow-guard): there are only thirteen rods.
+  claim every i, one in @account.entries {
+    every j, other in @account.entries { i == j or one.report.rod != other.report.rod }
+  }
   // Until a survey ends or its pegs are pulled up, what it's sure to pay never falls.
   claim every method {
     if old @job is some(was) and @job is some(now) and was.walk.rod == now.walk.rod {
@@ -82,6 +89,8 @@ pub spec fn is_recalled(was: Plot, now: Plot) -> Bool {
 
 // Carries on from the last peg if that was made with this rod, and otherwise starts afresh.
 pub fn Plot.begin(edit self, rod: Rod, surveyor: Surveyor) {
+  require not @account.has_used(rod)
+
   claim is_begun(old self, self, rod) and @surveyor() == surveyor
 
   if edit @job is some(job) and job.walk.rod == rod {
