@@ -1,21 +1,40 @@
 // The chief clerk, who finds work for idle surveyors. He knows only what's on the graphs.
 import ./firm { Firm }
 import ./forecast { forecast }
-import ./island { Stretch }
-import ./plot { Plot }
+import ./island { Stretch, stretch_count }
+import ./plot { Plot, is_begun }
 import ./rods { Rod }
+
+// He spends nothing, pulls up nobody's pegs, and hands out only the shortest rod.
+pub spec fn only_begins_surveys(was: Firm, now: Firm) -> Bool {
+  now.outfit == was.outfit
+    and now.purse == was.purse
+    and now.spent == was.spent
+    and every i in 0..stretch_count {
+      identical(now.plots[i], was.plots[i])
+        or (was.plots[i].job is none and is_begun(was.plots[i], now.plots[i], was.outfit.rod))
+    }
+}
 
 // Sends everyone who's idle to the best stretch that the shortest rod hasn't measured. A survey
 // that was called off is left alone, since the player meant that, and its pegs may be worth hours.
 pub fn assign_idle(edit firm: Firm) {
+  claim only_begins_surveys(old firm, firm)
+
   rod = firm.outfit.rod
   for _ in 0..firm.idle_surveyors().size {
+    invariant only_begins_surveys(old firm, firm)
+
     stretch = best_stretch(firm, rod) else return
     _ = firm.send(stretch, rod)
   }
 }
 
 fn best_stretch(firm: Firm, rod: Rod) -> Stretch? {
+  claim if result is some(best) {
+    firm.plot(best).job is none and firm.obstacle(best, rod) is none
+  }
+
   open = Stretch.all.filter(it => firm.plot(it).job is none and firm.obstacle(it, rod) is none)
   open.max_by(it => pay_per_hundred_steps(firm.plot(it), rod))
 }

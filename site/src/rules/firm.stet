@@ -69,6 +69,9 @@ pub fn Firm.idle_surveyors(self) -> List<Surveyor> {
 
 // How fast everyone who's out is working, all together.
 pub fn Firm.steps_a_minute(self) -> Int {
+  claim 0 <= result <= stretch_count * @outfit.kit.pace
+  claim (result == 0) == every plot in @plots { plot.surveyor() is none }
+
   @plots.count(plot => plot.surveyor() is not none) * @outfit.kit.pace
 }
 

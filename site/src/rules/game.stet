@@ -2,7 +2,11 @@
 // they were given, so an hour away from the page comes to the same as an hour of watching it.
 import json { Json }
 import ./clerk
-import ./firm { Firm, Payment }
+import ./firm { Firm, Payment, entries_for }
+import ./island { stretch_count }
+import ./plot { Plot, is_worked }
+
+part proofs/game
 
 pub data Game {
   firm: Firm,
@@ -15,22 +19,77 @@ pub Game is Json
 // The clerk looks up from his desk at each whole second.
 const clerk_interval = 1000
 
+// The payments are all that has been reported, and all that the purse has gained. Nothing is
+// bought.
+spec fn is_paid(was: Firm, now: Firm, payments: [Payment]) -> Bool {
+  now.purse - was.purse == payments.sum(payment => payment.entry.pay)
+    and now.outfit == was.outfit
+    and now.spent == was.spent
+    and every i in 0..stretch_count {
+      now.plots[i].account.entries == was.plots[i].account.entries + entries_for(payments, i)
+    }
+}
+
+// A survey that's still unfinished has had just so long at the firm's pace, unless it had been
+// recalled and has stood still. With no clerk on duty, no other has been begun.
+spec fn kept_pace(was: Game, now: Firm, milliseconds: Int) -> Bool {
+  has_clerk = was.firm.outfit.has_clerk and was.is_clerk_on_duty
+  effort = milliseconds * was.firm.outfit.kit.pace
+  every i in 0..stretch_count {
+    plot_kept_pace(was.firm.plots[i], now.plots[i], effort, has_clerk)
+  }
+}
+
+spec fn plot_kept_pace(was: Plot, now: Plot, effort: Int, has_clerk: Bool) -> Bool {
+  opaque
+
+  is_unfinished = was.job is some(job) and not now.account.has_used(job.walk.rod)
+  if is_unfinished or not has_clerk { is_worked(was, now, effort) } else { true }
+}
+
 // Works toward `now`. To keep the page lively it stops short after about `most_steps` steps.
 pub fn Game.run_until(edit self, now: SafeInt, most_steps: Int = Int.max_value()) -> List<Payment> {
+  spec start = min(old @clock, now)
+  spec top_pace = stretch_count * old @firm.outfit.kit.pace
+  claim is_paid(old @firm, @firm, result)
+  claim kept_pace(old self, @firm, @clock - start)
+  claim @is_clerk_on_duty == old @is_clerk_on_duty
+
+  // It never works ahead of time. It stops short only after some progress, and when there has been
+  // time for `most_steps` steps.
+  claim start <= @clock <= now
+  claim if @clock < now and most_steps > 0 { @clock > start }
+  claim if @clock < now { (@clock - start) * top_pace >= most_steps * 60_000 }
+  claim terminates
+
   var payments = List<Payment>(), steps = 0
 
   // If the device's clock is set back, work carries on from the new time.
   @clock = min(@clock, now)
   while @clock < now and steps < most_steps {
+    invariant is_paid(old @firm, @firm, payments) and kept_pace(old self, @firm, @clock - start)
+    invariant start <= @clock <= now and steps * 60_000 <= (@clock - start) * top_pace
+
     next_look = @clock.round_down(clerk_interval) + clerk_interval
     milliseconds = min(now, next_look) - @clock
+    prove @firm.steps_a_minute() * milliseconds <= top_pace * milliseconds
     steps += @firm.steps_a_minute() * milliseconds / 60_000
+    spec before_work = @firm
     payments.append(@firm.work(u32(milliseconds)))
+    proof work_keeps_pace(old self, before_work, @firm, @clock - start, milliseconds)
     @clock += milliseconds
     if @clock < next_look { break }
 
-    if @firm.outfit.has_clerk and @is_clerk_on_duty { clerk.assign_idle(edit @firm) }
-    if @firm.steps_a_minute() == 0 { @clock = now }
+    spec before_clerk = @firm
+    if @firm.outfit.has_clerk and @is_clerk_on_duty {
+      clerk.assign_idle(edit @firm)
+      proof clerk_keeps_pace(old self, before_clerk, @firm, @clock - start)
+    }
+
+    if @firm.steps_a_minute() == 0 {
+      proof work_keeps_pace(old self, @firm, @firm, @clock - start, now - @clock)
+      @clock = now
+    }
   }
 
   payments

@@ -120,6 +120,7 @@ pub spec fn is_worked(was: Plot, now: Plot, effort: Int) -> Bool {
 
   entry = now.account.entries.last() else return false
   now.account.entries == was.account.entries + [entry]
+    and now.account.old_chart == was.account.old_chart
     and entry.report.rod == before.walk.rod
     and (entry.report.steps + 1) * effort_per_step <= before.toil() + effort
 }

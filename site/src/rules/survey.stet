@@ -72,6 +72,7 @@ pub fn Walk.step(edit self, shore: Span) -> Report? {
 // Where the shore first leaves `swing`, from `start` on.
 fn first_exit(span: Span, start: Mark, swing: Disc) -> Peg? {
   require start < span.last
+  decreases span.last - span.first
 
   claim if result is some(peg) {
     span.first <= peg.mark < span.last
