@@ -43,10 +43,22 @@ pub type Firm {
     @outfit.includes(old @outfit)
       and every i in 0..stretch_count { @plots[i].account.record >= (old @plots)[i].account.record }
   }
+  // Nothing falsifies a length or a peg.
+  claim every method {
+    if (old self).is_true() { @is_true() }
+  }
 
 pub Firm is Json
 
-pub fn Firm.new() -> Firm { Firm { plots: Stretch.all.map(stretch => Plot(stretch)) } }
+pub spec fn Firm.is_true(self) -> Bool {
+  every plot in @plots { plot.is_true() }
+}
+
+pub fn Firm.new() -> Firm {
+  claim result.is_true()
+
+  Firm { plots: Stretch.all.map(stretch => Plot(stretch)) }
+}
 
 pub fn Firm.plot(self, stretch: Stretch) -> read Plot {
   claim result.stretch == stretch

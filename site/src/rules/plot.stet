@@ -40,12 +40,26 @@ pub type Plot {
       @least_pay(now.walk.rod) >= old @least_pay(was.walk.rod)
     }
   }
+  // What's filed is the report of a whole walk, however often that was left and carried on.
+  claim every method {
+    if (old self).is_true() { @is_true() }
+  }
 
 pub Plot is Json
+
+// Every length and every peg is what the rod really finds on this stretch. That's too slow to be a
+// claim on the type, which would be checked whenever a game is loaded.
+pub spec fn Plot.is_true(self) -> Bool {
+  shore = @stretch.shore()
+  @account.old_chart.is_true(shore)
+    and (every entry in @account.entries { entry.report.is_true(shore) })
+    and if @job is some(job) { job.walk.is_true(shore) }
+}
 
 // The old chart was made with a rod a league long, and is the first record to beat.
 pub fn Plot.new(stretch: Stretch) -> Plot {
   claim result.stretch == stretch and result.job is none and result.account.earned() == 0
+  claim result.account.old_chart.rod == :league and result.is_true()
 
   Plot { stretch, account: Account(measure(stretch.shore(), :league)), job: none }
 }

@@ -25,10 +25,53 @@ pub Walk is Json
 
 spec fn is_on(shore: Span, peg: Peg) -> Bool { piece_at(shore, peg.mark).first == peg.mark }
 
+// Where the rod has got to when it's been laid so many times from the start, if there's room for
+// that.
+spec fn peg_after(shore: Span, rod: Rod, steps: Int) -> Peg? {
+  decreases steps
+
+  claim if result is some(peg) { peg.mark < shore.last }
+
+  if steps <= 0 { return Peg { mark: shore.first, point: shore.from } }
+  peg = try peg_after(shore, rod, steps - 1)
+  first_exit(shore, peg.mark, Disc { center: peg.point, radius: F64(rod.inches) })
+}
+
+// Its steps have really been taken, and they lead to its peg.
+pub spec fn Walk.is_true(self, shore: Span) -> Bool {
+  identical(peg_after(shore, @rod, @steps), some(@peg))
+}
+
+// Its steps are all that there's room for, and its gap is what's left after them.
+pub spec fn Report.is_true(self, shore: Span) -> Bool {
+  peg_after(shore, @rod, @steps) is some(peg)
+    and peg_after(shore, @rod, @steps + 1) is none
+    and F64(@gap) == peg.point.distance_to(shore.to).floor()
+}
+
+// A rod finds the same length on every visit.
+pub proof fn true_reports_agree(shore: Span, one: Report, other: Report) {
+  require one.is_true(shore), other.is_true(shore), one.rod == other.rod
+
+  claim one == other
+
+  no_room_stays(shore, one.rod, one.steps + 1, other.steps)
+  no_room_stays(shore, one.rod, other.steps + 1, one.steps)
+}
+
+proof fn no_room_stays(shore: Span, rod: Rod, steps: Int, later: Int) {
+  require steps >= 0, peg_after(shore, rod, steps) is none
+  decreases later
+
+  claim if later >= steps { peg_after(shore, rod, later) is none }
+
+  if later > steps { no_room_stays(shore, rod, steps, later - 1) }
+}
+
 pub fn Walk.new(shore: Span, rod: Rod) -> Walk {
   claim result.rod == rod and result.steps == 0
   claim identical(result.peg.point, shore.from) and result.peg.mark == shore.first
-  claim is_on(shore, result.peg)
+  claim is_on(shore, result.peg) and result.is_true(shore)
 
   Walk { rod, peg: Peg { mark: shore.first, point: shore.from }, steps: 0 }
 }
@@ -44,6 +87,10 @@ pub fn Walk.step(edit self, shore: Span) -> Report? {
       and report.steps == old @steps
       and identical(self, old self)
       and F64(report.gap) == @peg.point.distance_to(shore.to).floor()
+  }
+
+  claim if (old self).is_true(shore) {
+    if result is some(report) { report.is_true(shore) } else { @is_true(shore) }
   }
 
   // A step never goes back. It leaves the piece that it started on, unless that piece reaches a
@@ -104,7 +151,7 @@ fn crossing(piece: Span, swing: Disc) -> Point {
 
 // A whole survey at once.
 pub fn measure(shore: Span, rod: Rod) -> Report {
-  claim result.rod == rod
+  claim result.rod == rod and result.is_true(shore)
 
   var walk = Walk(shore, rod)
   loop {
