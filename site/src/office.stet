@@ -1,6 +1,7 @@
 // The game that's being played: its clock, its saving, and the orders that the page can give it.
 import storage
 import widgets/toasts
+import ./rules/audit
 import ./rules/catalogue { Ware }
 import ./rules/firm { Firm, Payment }
 import ./rules/game { Game }
@@ -17,7 +18,8 @@ const save_interval = 15_000
 const least_absence = 5000
 
 // Another tab may be playing the same game, and its orders count here too.
-live saved = storage.slot("game", Game { firm: Firm() }, on.outside_change: load())
+live saved =
+  storage.slot("game", Game { firm: Firm() }, from_text: audit.read_game, on.outside_change: load())
 
 var game: Game = @saved.value
 

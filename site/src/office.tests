@@ -1,3 +1,4 @@
+import json
 import test_tabs { becomes_true, css, wait }
 import ./helpers { figure, open_game, test_start }
 import ./rules/firms { firm_with }
@@ -109,4 +110,32 @@ test "a tab that was hidden has the orders that were given meanwhile" {
   hidden.show()
   wait(1s)
   expect figure(hidden, "#purse") == "£132 18s 5½d" and figure(hidden, "#idle") == "2 of 2"
+}
+
+test "a save whose survey has been given steps that it never took is refused" {
+  var begun = Game { firm: Firm(), clock: test_start }
+  expect begun.firm.send(:teeth, :mile)
+  forged = json.encode(begun).replace(`"steps":0`, `"steps":5000`)
+  tab = open_game()
+  tab.store(:local, "game", forged, is_heard: false)
+  tab.reload()
+  wait(8s)
+  expect figure(tab, "#purse") == "£0" and figure(tab, "#row-teeth small") == "Not yet surveyed"
+  expect tab.is_visible("Your saved game couldn't be read, so this is a new one.")
+}
+
+// The pegs are driven by the browser's arithmetic, and have to agree with the almanac's to the bit.
+test "a long survey is read back after it has passed a milestone" {
+  set_time_limit(120s)
+  var late = Game { firm: firm_with(:perch), clock: test_start - 900_000, is_clerk_on_duty: false }
+  expect late.firm.send(:teeth, :perch)
+  tab = open_game(saved: late)
+  wait(750ms)
+  tab.click("Recall")
+  tab.reload()
+  wait(1s)
+
+  // That's fifteen minutes and a second, at the jolly boats' 720 steps a minute.
+  expect figure(tab, "#row-teeth small") == "Called off, step 10,812"
+  expect tab.count(css(".toast")) == 0
 }

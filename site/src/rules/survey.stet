@@ -116,6 +116,18 @@ pub fn Walk.step(edit self, shore: Span) -> Report? {
   }
 }
 
+// Whether this is where a survey gets to, if it was at `peg` after so many steps.
+pub fn Walk.is_reached_from(self, shore: Span, peg: Peg, steps: u32) -> Bool {
+  require peg.mark < shore.last
+
+  var again = Walk { rod: @rod, peg, steps }
+  while again.steps < @steps {
+    if again.step(shore) is not none { return false }
+  }
+
+  again == self
+}
+
 // Where the shore first leaves `swing`, from `start` on.
 fn first_exit(span: Span, start: Mark, swing: Disc) -> Peg? {
   require start < span.last

@@ -1,0 +1,42 @@
+// Reading a saved game, which may have been damaged or edited. The claims on its types see that the
+// money adds up, and this sees that its lengths and pegs are what the rods really find.
+import json
+import ./account { Account }
+import ./almanac { milestone_steps }
+import ./game { Game }
+import ./island { Stretch }
+import ./plot { Plot }
+import ./survey { Walk }
+
+pub fn read_game(text: Str) -> Game? {
+  game = try json.try_decode<Game>(text)
+  if game.firm.plots.all(plot => is_sound(plot)) { game } else { none }
+}
+
+fn is_sound(plot: Plot) -> Bool {
+  if plot.account != refiled(plot) { return false }
+  job = plot.job else return true
+  was_walked(plot.stretch, job.walk)
+}
+
+// The account that the same rods would have made, in the same order.
+fn refiled(plot: Plot) -> Account {
+  var account = Account(almanac.report(plot.stretch, :league))
+  for entry in plot.account.entries {
+    _ = account.file(almanac.report(plot.stretch, entry.report.rod))
+  }
+
+  account
+}
+
+// Only the steps since the last milestone have to be taken again.
+fn was_walked(stretch: Stretch, walk: Walk) -> Bool {
+  shore = stretch.shore()
+  steps = walk.steps - walk.steps % milestone_steps
+  if steps == 0 {
+    return walk.is_reached_from(shore, Walk(shore, walk.rod).peg, 0)
+  }
+
+  milestone = almanac.milestone(stretch, walk.rod, steps) else return false
+  walk.is_reached_from(shore, milestone, steps)
+}

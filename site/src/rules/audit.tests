@@ -1,0 +1,82 @@
+import ./catalogue { Ware }
+import ./firm { Firm }
+import ./firms { firm_with }
+import ./rods { Rod }
+
+const busy = Game { firm: firm_with(:furlong) }
+
+type Order = send(Stretch, Rod) | recall(Stretch) | buy(Ware) | wait(u16)
+
+test "whatever has been played, its save is read back as it was" (
+  is_new: Bool,
+  orders: List<Order>,
+) {
+  var game = if is_new { Game { firm: Firm() } } else { busy }
+  for order in orders {
+    match order {
+      :send(stretch, rod) => _ = game.firm.send(stretch, rod)
+      :recall(stretch) => game.firm.recall(stretch)
+      :buy(ware) => _ = game.firm.buy(ware)
+      :wait(milliseconds) => _ = game.run_until(game.clock + Int(milliseconds))
+    }
+
+    expect read_game(json.encode(game)) == game
+  }
+}
+
+fn walk_of(stretch: Stretch, rod: Rod, steps: Int) -> Walk {
+  var walk = Walk(stretch.shore(), rod)
+  for _ in 0..steps { _ = walk.step(stretch.shore()) }
+  walk
+}
+
+// Giant's Marbles has room for 31,846 steps of the yard rod.
+test "a long survey is believed at its own count of steps, and at no other" {
+  steps = each(0, 1, 9999, 10_000, 10_001, 20_000, 29_999, 31_846)
+  walk = walk_of(:marbles, :yard, steps)
+  expect was_walked(:marbles, walk) and not was_walked(:loch, walk)
+  for forged in [0, steps - 1, steps + 1, steps + 10_000, 40_000, 4_294_967_295] {
+    if forged < 0 or forged == steps { continue }
+    text = json.encode(walk).replace(`"steps":` + "{steps}", `"steps":` + "{forged}")
+    expect not was_walked(:marbles, json.decode<Walk>(text))
+  }
+}
+
+// The Teeth have been measured with the mile rod, and Loch Dreich has had three steps of it.
+fn early_save() -> Text {
+  var firm = Firm()
+  if not firm.send(:teeth, :mile) { panic("nobody was sent") }
+  _ = firm.work(7000)
+  if not firm.send(:loch, :mile) { panic("nobody was sent") }
+  _ = firm.work(2000)
+  json.encode(Game { firm })
+}
+
+// The money still adds up after these edits, so it's only the audit that can refuse them.
+fn expect_refused(edits: [(Str, Str)]) {
+  var text = early_save()
+  expect read_game(text) is not none
+  for (honest, forged) in edits {
+    expect text.contains(honest)
+    text = text.replace(honest, forged)
+  }
+
+  expect json.try_decode<Game>(text) is not none and read_game(text) is none
+}
+
+test "a report that's been lengthened by an inch is refused" {
+  expect_refused([(`"gap":58136`, `"gap":58137`), (`:628376`, `:628377`), (`:214006`, `:214007`)])
+}
+
+test "an old chart that's been shortened by an inch is refused" {
+  expect_refused([(`"gap":161039`, `"gap":161038`), (`:351119`, `:351118`)])
+}
+
+test "a peg that's been moved is refused" {
+  peg = walk_of(:loch, :mile, 3).peg
+  expect_refused([(json.encode(peg), json.encode(walk_of(:loch, :mile, 2).peg))])
+  expect_refused([("{peg.point.x}", "{peg.point.x + 1.0}")])
+  expect_refused([("{peg.mark}", "{peg.mark - 1}")])
+}
+
+expect read_game("") is none and read_game(`{}`) is none
