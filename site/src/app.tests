@@ -1,7 +1,8 @@
-import test_tabs { css, wait }
+import test_tabs { BrowserTab, becomes_true, css, wait }
 import ./helpers { figure, open_game, test_start }
 import ./rules/firms { firm_with }
 import ./rules/game { Game }
+import ./rules/island { Stretch }
 
 with test_tabs
 
@@ -36,4 +37,34 @@ test "a stretch's bar shows how far along the shore its surveyor has come" {
   // The beach is nearly straight, and three of its 4.83 miles are done.
   done = tab.bounding_box(css(".progress")).width / tab.bounding_box(css("#row-strand")).width
   expect done.is_near(3.0 / 4.83, 0.1)
+}
+
+// Presses where a control is, whether or not it's listening.
+fn press_over(tab: BrowserTab, target: Str) {
+  box = tab.bounding_box(target)
+  tab.point_at(css("body"), box.x + box.width / 2.0, box.y + box.height / 2.0)
+  tab.pointer_down()
+  tab.pointer_up()
+}
+
+test "no order can be given until the time away has been added up" {
+  set_time_limit(120s)
+  var away = Game {
+    firm: firm_with(:fathom),
+    clock: test_start - 86_400_000,
+    is_clerk_on_duty: false,
+  }
+
+  for stretch in [Stretch.teeth, :gannet, :wreckers, :stair] {
+    expect away.firm.send(stretch, :fathom)
+  }
+
+  tab = open_game(saved: away)
+  send = css("#row-loch .send")
+  press_over(tab, send)
+  expect tab.is_visible(css(".catching-up"))
+  expect becomes_true(10s, () => not tab.is_visible(css(".catching-up")))
+  expect figure(tab, "#idle") == "8 of 8" and figure(tab, "#row-loch small").starts_with("About")
+  press_over(tab, send)
+  expect figure(tab, "#idle") == "7 of 8" and figure(tab, "#row-loch small") == "Mr Pym, step 0"
 }

@@ -3,6 +3,7 @@ import test_tabs { BrowserTab, css, wait }
 import ../helpers { figure, open_game, test_start }
 import ../rules/account { Account }
 import ../rules/firm { Firm }
+import ../rules/firms { complete }
 import ../rules/forecast { forecast }
 import ../rules/game { Game }
 import ../rules/island { Stretch }
@@ -11,11 +12,6 @@ import ../rules/survey { Report }
 import ../rules/units { mile }
 
 const outrun = "Already longer than the graph suggested."
-
-fn complete(edit firm: Firm, stretch: Stretch, rod: Rod) {
-  if not firm.send(stretch, rod) { panic("nobody was sent") }
-  while firm.work(3_600_000).is_empty() {}
-}
 
 // A firm with a half-mile rod, and the pace that it began with. It has been to these stretches and
 // the first two with the mile rod.

@@ -1,5 +1,8 @@
+import json
 import test_tabs { BrowserTab, wait }
-import ../helpers { figure, open_game }
+import ../helpers { figure, open_game, test_start }
+import ../rules/firms { survey_all }
+import ../rules/game { Game }
 
 with test_tabs
 
@@ -65,4 +68,76 @@ test "a double click doesn't also buy the next thing on the shelf" {
 
   tab.double_click("Buy half-mile rod for £250")
   expect tab.is_enabled("Buy quarter-mile rod for £350")
+}
+
+// Buys the next of a ware, in the page and in `firm`, and sees that it costs what its button says.
+fn buy_as_marked(tab: BrowserTab, edit firm: Firm, ware: Ware, title: Str, pounds: Int) {
+  doing = if ware is :surveyor | :clerk { "Hire" } else { "Buy" }
+  price = "£{pounds.with_commas()}"
+  expect figure(tab, "#ware-{ware.name} button") == "{doing} for {price}"
+  tab.click("{doing} {title} for {price}")
+  expect figure(tab, "#purse") == words.money(firm.purse - pounds * 960)
+  expect firm.buy(ware)
+}
+
+const rod_prices = [
+  ("half-mile rod", 250),
+  ("quarter-mile rod", 350),
+  ("furlong rod", 450),
+  ("half-furlong rod", 550),
+  ("bolt rod", 700),
+  ("chain rod", 900),
+  ("half-chain rod", 1000),
+  ("perch rod", 1200),
+  ("fathom rod", 1500),
+  ("yard rod", 2200),
+  ("foot rod", 3000),
+]
+
+const surveyor_prices = [
+  ("Miss Anning", 90),
+  ("Mr Okoro", 150),
+  ("Dr Fry", 220),
+  ("Mrs Lal", 300),
+  ("Lt von Koch", 400),
+  ("Widow Tallow", 500),
+  ("Young Benoît", 700),
+]
+
+const kit_prices = [
+  ("Stout boots", 120, "120 steps a minute, up from 90."),
+  ("Flasks of tea", 180, "180 steps a minute, up from 120."),
+  ("Ropes and ladders", 280, "300 steps a minute, up from 180."),
+  ("Pack mules", 400, "480 steps a minute, up from 300."),
+  ("Jolly boats", 550, "720 steps a minute, up from 480."),
+  ("Clockwork tallies", 700, "1,200 steps a minute, up from 720."),
+  ("Trained goats", 1100, "2,100 steps a minute, up from 1,200."),
+  ("Steam dividers", 1400, "3,600 steps a minute, up from 2,100."),
+]
+
+test "everything in the shop is described truly, and costs what its button says" {
+  set_time_limit(180s)
+  tab = open_game()
+  var firm = Firm()
+  for (title, pounds) in rod_prices {
+    survey_all(edit firm)
+    tab.store(:local, "game", json.encode(Game { firm, clock: test_start }))
+    buy_as_marked(tab, edit firm, :rod, title, pounds)
+  }
+
+  for i, (title, pounds) in surveyor_prices {
+    expect figure(tab, "#ware-surveyor p") == "Survey {i + 2} stretches at once."
+    buy_as_marked(tab, edit firm, :surveyor, title, pounds)
+    expect figure(tab, "#idle") == "{i + 2} of {i + 2}"
+  }
+
+  for (title, pounds, promise) in kit_prices {
+    expect figure(tab, "#ware-kit p") == promise
+    buy_as_marked(tab, edit firm, :kit, title, pounds)
+  }
+
+  buy_as_marked(tab, edit firm, :clerk, "Chief clerk", 300)
+  expect figure(tab, ".shop button") == ""
+  tab.click("Field book")
+  expect figure(tab, "#book-total").ends_with("and spent £19,490.")
 }

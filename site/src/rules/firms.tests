@@ -2,12 +2,15 @@ import ./firm { Firm }
 import ./island { Stretch }
 import ./rods { Rod }
 
+// Makes one whole survey.
+pub fn complete(edit firm: Firm, stretch: Stretch, rod: Rod) {
+  if not firm.send(stretch, rod) { panic("nobody was sent") }
+  while firm.work(3_600_000).is_empty() {}
+}
+
 // Surveys every stretch with the firm's shortest rod, one after another.
 pub fn survey_all(edit firm: Firm) {
-  for stretch in Stretch.all {
-    if not firm.send(stretch, firm.outfit.rod) { panic("nobody was sent") }
-    while firm.work(3_600_000).is_empty() {}
-  }
+  for stretch in Stretch.all { complete(edit firm, stretch, firm.outfit.rod) }
 }
 
 // A firm that has just bought this rod, having used all the others and bought all else on sale.

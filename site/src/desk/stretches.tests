@@ -1,0 +1,40 @@
+import test_tabs { css, wait }
+import ../helpers { figure, open_game, test_start }
+import ../rules/firms { firm_with }
+import ../rules/game { Game }
+
+with test_tabs
+
+// The figures were worked out separately, from each stretch's lengths by the perch and the yard.
+test "the list and the panel give their times at the firm's own pace" {
+  set_time_limit(180s)
+  firm = firm_with(:foot)
+  expect firm.outfit.kit.pace == 3600
+  tab = open_game(saved: Game { firm, clock: test_start, is_clerk_on_duty: false })
+  expect tab.texts(css(".stretches small")) == [
+    "About £2,760 in 3 hr 31 min",
+    "About £745 in 74 min",
+    "About £10 in 26 min",
+    "About £491 in 37 min",
+    "About £2,805 in 3 hr 35 min",
+    "About 1 shilling in 7 min",
+    "About £69 in 27 min",
+    "About 1 shilling in 7 min",
+    "About £759 in 75 min",
+    "About £7 in 10 min",
+  ]
+  expect figure(tab, "#row-wreckers .record") == "103.89 mi"
+
+  tab.click("Gannet Cliffs")
+  expect figure(tab, "#advice") == "The graph suggests about £745 in 74 min."
+  tab.click("Survey it")
+  wait(1s)
+  expect figure(tab, ".tally") == "60 steps × 1 ft = 0.01 mi so far"
+  expect figure(tab, "#outlook") == "Expect about £745 in 74 min."
+  tab.hide()
+  wait(10m)
+  tab.show()
+  wait(2s)
+  expect figure(tab, "#row-gannet small") == "Mr Pym, step 36,180"
+  expect figure(tab, "#outlook") == "Expect about £745 in 64 min."
+}
