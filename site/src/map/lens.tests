@@ -3,6 +3,7 @@ import ../helpers { figure, open_game, test_start }
 import ../rules/firms { firm_with }
 import ../rules/game { Game }
 import ../rules/rods { Rod }
+import ../rules/shore { Corner, last_mark }
 import ../rules/survey { Walk }
 
 with test_tabs
@@ -107,4 +108,106 @@ test "the scale bar is as long as a mile of the chart" {
   expect tab.color_at(css("canvas"), end - 2.0, y)
     == TestColor { r: 0x3b, g: 0x30, b: 0x24, a: 255 }
   expect tab.color_at(css("canvas"), end + 2.0, y).g > 150
+}
+
+fn color_on(tab: BrowserTab, seen_by: Camera, point: Point) -> TestColor {
+  pixel = seen_by.to_screen(point)
+  tab.color_at(css("canvas"), pixel.x, pixel.y)
+}
+
+// A thin line is shared between pixels, so this looks for its ink on either side as well.
+fn is_inked(tab: BrowserTab, seen_by: Camera, point: Point) -> Bool {
+  [(0.0, 0.0), (-1.0, 0.0), (1.0, 0.0), (0.0, -1.0), (0.0, 1.0)].any(((x, y)) => {
+    color = color_on(tab, seen_by, point.plus(Point { x, y }.times(1.0 / seen_by.scale)))
+    color.r < 130 and color.g < 130 and color.b < 130
+  })
+}
+
+// So many of these corners, evenly spread.
+fn sample(corners: [Corner], count: Int) -> List<Point> {
+  List.filled_by(count, i => corners[i * corners.size / count].point)
+}
+
+test "far into a short rod's survey, its pegs are drawn on the shore, and so is what lies ahead" {
+  set_time_limit(120s)
+  var game = Game { firm: firm_with(:fathom), clock: test_start, is_clerk_on_duty: false }
+  expect game.firm.send(:gannet, :fathom)
+  _ = game.firm.work(600_000)
+  tab = open_game(saved: game)
+  tab.click("Gannet Cliffs")
+  wait(1750ms)
+  _ = game.run_until(test_start + 2000)
+  job = game.firm.plot(:gannet).job else panic("the survey has ended")
+  expect figure(tab, "#row-gannet small") == "Mr Pym, step {Int(job.walk.steps).with_commas()}"
+  expect job.walk.steps > 6000
+
+  // At 720 steps a minute, the rod is drawn 22 pixels long.
+  seen_by = Camera {
+    ..camera_on(tab, :gannet),
+    center: Stride(:gannet, job).position(),
+    scale: 16_000.0 / 720.0 / 72.0,
+  }
+
+  shore = Stretch.gannet.shore()
+  var walk = Walk(shore, :fathom)
+  while walk.steps < job.walk.steps - 30 { _ = walk.step(shore) }
+  var pegs_seen = 0
+  while walk.steps < job.walk.steps {
+    from = walk.peg.point
+    _ = walk.step(shore)
+    if not is_clear_of_surveyor(seen_by, walk.peg.point) { continue }
+    expect color_on(tab, seen_by, walk.peg.point).b > 150
+    expect is_red(color_on(tab, seen_by, from.toward(walk.peg.point, 0.5)))
+    pegs_seen += 1
+  }
+
+  expect pegs_seen >= 10
+
+  // The perch rod's blue line is drawn over the shore, so this looks in the coves that it skipped.
+  blue_line = points_along(:gannet, :perch).filter(it => seen_by.shows(seen_by.to_screen(it)))
+  ahead = shore.outline(seen_by.window(), 0.0).filter(it => {
+    it.mark > job.walk.peg.mark
+      and is_clear_of_surveyor(seen_by, it.point)
+      and coast.distance_to_line(blue_line, it.point) * seen_by.scale > 5.0
+  })
+
+  for corner in sample(ahead, 30) { expect is_inked(tab, seen_by, corner) }
+}
+
+// Twenty points on each step of a whole survey.
+fn points_along(stretch: Stretch, rod: Rod) -> List<Point> {
+  var walk = Walk(stretch.shore(), rod), points = List<Point>()
+  loop {
+    from = walk.peg.point
+    if walk.step(stretch.shore()) is not none { return points }
+    for i in 0..20 { points.push(from.toward(walk.peg.point, F64(i) / 20.0)) }
+  }
+}
+
+// The surveyor is in the middle of the chart, and hides what's near there.
+fn is_clear_of_surveyor(seen_by: Camera, point: Point) -> Bool {
+  45.0 < seen_by.to_screen(point).distance_to(seen_by.middle()) < 200.0
+}
+
+test "steps that are too small to see redden the shore behind the last peg, and none ahead" {
+  var game = Game { firm: firm_with(:chain), clock: test_start, is_clerk_on_duty: false }
+  expect game.firm.send(:gannet, :chain)
+  _ = game.firm.work(60_000)
+  game.firm.recall(:gannet)
+  job = game.firm.plot(:gannet).job else panic("the survey has ended")
+  expect 0.25 < job.progress() < 0.75
+  tab = open_game(saved: game)
+  tab.click("Gannet Cliffs")
+  wait(1s)
+
+  (shore, framed) = (Stretch.gannet.shore(), camera_on(tab, :gannet))
+  corners = shore.outline(shore.bounds(), 10_000.0)[1..].list()
+  (mark, leeway) = (job.walk.peg.mark, last_mark / 50)
+  for point in sample(corners.filter(it => it.mark < mark - leeway), 10) {
+    expect is_red(color_on(tab, framed, point))
+  }
+
+  for point in sample(corners.filter(it => it.mark > mark + leeway), 10) {
+    expect not is_red(color_on(tab, framed, point)) and is_inked(tab, framed, point)
+  }
 }

@@ -27,3 +27,13 @@ test "a close look leaves out distant pegs, and never joins two that aren't neig
     for i in 1..run.size { expect run[i - 1].distance_to(run[i]).is_near(792.0, 1e-6) }
   }
 }
+
+test "a long trail is made up over several looks, and then has every peg" {
+  pegs = pegs_of(:teeth, :perch, 19_246)
+  var trails = Trails()
+  everywhere = Stretch.teeth.shore().bounds()
+  for look in 1..=7 {
+    known = min(look * steps_per_look, 19_246)
+    expect trails.runs(:teeth, :perch, 19_246, everywhere) == [pegs[..=known].list()]
+  }
+}
