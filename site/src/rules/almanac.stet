@@ -8,7 +8,7 @@ import ./rods { Rod }
 import ./survey { Peg, Report }
 
 // In inches, for each stretch in its order round the coast.
-table lengths(rod: Rod) -> [Int] {
+pub table lengths(rod: Rod) -> [Int] {
   :league       => [414370, 351119, 444489, 306554, 492210, 302703, 296512, 278356, 367606, 348671]
   :mile         => [628376, 431521, 467866, 310779, 703603, 305834, 299829, 281974, 442277, 351014]
   :half_mile    => [769790, 520400, 600355, 320094, 735968, 308526, 332428, 285849, 548931, 365847]

@@ -21,18 +21,28 @@ pub spec fn only_begins_surveys(was: Firm, now: Firm) -> Bool {
 pub fn assign_idle(edit firm: Firm) {
   claim only_begins_surveys(old firm, firm)
 
+  // He leaves nobody idle while there's a stretch to send them to.
+  claim every stretch: Stretch { not is_open(firm, stretch, firm.outfit.rod) }
+
   rod = firm.outfit.rod
-  for _ in 0..firm.idle_surveyors().size {
+  for sent in 0..firm.idle_surveyors().size {
     invariant only_begins_surveys(old firm, firm)
+    invariant firm.idle_surveyors().size == (old firm).idle_surveyors().size - sent
 
     stretch = best_stretch(firm, rod) else return
     _ = firm.send(stretch, rod)
   }
 }
 
+spec fn is_open(firm: Firm, stretch: Stretch, rod: Rod) -> Bool {
+  firm.plot(stretch).job is none and firm.obstacle(stretch, rod) is none
+}
+
 fn best_stretch(firm: Firm, rod: Rod) -> Stretch? {
   claim if result is some(best) {
-    firm.plot(best).job is none and firm.obstacle(best, rod) is none
+    is_open(firm, best, rod)
+  } else {
+    every stretch: Stretch { not is_open(firm, stretch, rod) }
   }
 
   open = Stretch.all.filter(it => firm.plot(it).job is none and firm.obstacle(it, rod) is none)

@@ -7,6 +7,8 @@ import ./money { pound }
 import ./plot { Plot, is_begun, is_recalled, is_worked }
 import ./rods { Rod }
 
+part proofs/firm
+
 pub type Firm {
   pub readonly plots: List<Plot>,
   pub readonly outfit: Outfit = Outfit {},
@@ -75,6 +77,7 @@ pub spec fn Firm.is_idle(self, who: Surveyor) -> Bool {
 
 pub fn Firm.idle_surveyors(self) -> List<Surveyor> {
   claim every who: Surveyor { result.has(who) == @is_idle(who) }
+  claim result.size == Surveyor.all.count(who => @is_idle(who))
 
   Surveyor.all.filter(who => @outfit.employs(who) and @plots.all(plot => plot.surveyor() != who))
 }
@@ -124,6 +127,17 @@ pub fn Firm.send(edit self, stretch: Stretch, rod: Rod) -> Bool {
 
   claim differs_only_at(old self, self, stretch)
   claim @purse == old @purse and @coast() == old @coast()
+
+  // It takes one surveyor, who was the first of those idle.
+  claim if result {
+    every who: Surveyor {
+      @is_idle(who) == (old @is_idle(who) and who != old @idle_surveyors()[0])
+    }
+  }
+
+  claim if result { @idle_surveyors().size == old @idle_surveyors().size - 1 } by {
+    one_fewer_idle(old self, self, old @idle_surveyors()[0])
+  }
 
   if @obstacle(stretch, rod) is not none { return false }
   @plots[Int(stretch)].begin(rod, @idle_surveyors()[0])

@@ -1,4 +1,4 @@
-import ./firms { firm_with }
+import ./firms { complete, firm_with }
 import ./island { Stretch }
 
 const with_clerk = firm_with(:furlong)
@@ -46,4 +46,20 @@ test "work goes on after the clock is set back" {
   expect game.firm.send(:teeth, :mile)
   expect game.run_until(5000).is_empty() and game.run_until(11_000).is_empty()
   expect game.run_until(12_000).size == 1
+}
+
+test "the clerk sends someone to a stretch with no graph before the steepest" {
+  var firm = Firm()
+  while firm.outfit.rod != :furlong {
+    for stretch in Stretch.all {
+      if stretch != :sands { complete(edit firm, stretch, firm.outfit.rod) }
+    }
+
+    expect firm.buy(:rod)
+  }
+
+  expect firm.buy(:clerk)
+  var game = Game { firm }
+  _ = game.run_until(1000)
+  expect manned(game) == [:sands]
 }

@@ -5,7 +5,7 @@ import ./catalogue { Surveyor }
 import ./island { Stretch }
 import ./rods { Rod }
 import ./shore { last_mark }
-import ./survey { Walk, measure }
+import ./survey { Report, Walk, measure }
 
 // Effort is a pace in steps a minute, times the milliseconds spent at it.
 pub const effort_per_step = 60_000
@@ -73,6 +73,13 @@ pub fn Plot.steps_with(self, rod: Rod) -> Size {
 
 // What those steps have earned already, at a farthing for each inch over the record.
 pub fn Plot.least_pay(self, rod: Rod) -> Int {
+  // It's what the survey would be paid if it ended here with no gap.
+  claim if @job is some(job) and job.walk.rod == rod {
+    result == max(0, Report { rod, steps: job.walk.steps, gap: 0 }.inches() - @account.record)
+  } else {
+    result == 0
+  }
+
   max(0, @steps_with(rod) * rod.inches - @account.record)
 }
 
