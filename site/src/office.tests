@@ -139,3 +139,36 @@ test "a long survey is read back after it has passed a milestone" {
   expect figure(tab, "#row-teeth small") == "Called off, step 10,812"
   expect tab.count(css(".toast")) == 0
 }
+
+test "a tab that was frozen, and heard of no saves, reads the newest on waking" {
+  tab = open_game()
+  tab.hide()
+  var elsewhere = Game { firm: Firm(), clock: test_start }
+  expect elsewhere.firm.send(:teeth, :mile)
+  tab.store(:local, "game", json.encode(elsewhere), is_heard: false)
+  wait(10s)
+  tab.show()
+  wait(1s)
+  expect tab.is_visible("While you were away, 1 survey brought in £222 18s 5½d.")
+}
+
+test "a clerk who's stood down just before the page closes sends nobody" {
+  tab = open_game(saved: Game { firm: firm_with(:furlong), clock: test_start })
+  tab.click("On duty")
+  tab.reload()
+  wait(3s)
+  expect figure(tab, "#idle") == "4 of 4"
+}
+
+test "time away doesn't undo what couldn't be saved" {
+  tab = open_game()
+  tab.click("Send to The Teeth")
+  wait(8s)
+  tab.set_storage_full(true)
+  tab.click("Hire Miss Anning for £90")
+  tab.hide()
+  wait(1m)
+  tab.show()
+  wait(1s)
+  expect figure(tab, "#purse") == "£132 18s 5½d" and figure(tab, "#idle") == "2 of 2"
+}

@@ -1,5 +1,7 @@
 import test_tabs { css, wait }
-import ../helpers { figure, open_game }
+import ../helpers { figure, open_game, test_start }
+import ../rules/firms { firm_with }
+import ../rules/game { Game }
 
 with test_tabs
 
@@ -30,4 +32,28 @@ test "the field book lists each report, and a longer rod after a shorter one ear
     "Loch Dreich; 1 mi; 7; 2,028 ft 10 in; 7 mi 2,028 ft 10 in; £0",
   ]
   expect figure(tab, "#book-total") == "Earned £469 8½d, and spent £250."
+}
+
+test "a report of thousands of steps reads the same in the panel, the graph and the field book" {
+  tab = open_game(saved: Game {
+    firm: firm_with(:perch),
+    clock: test_start,
+    is_clerk_on_duty: false,
+  })
+
+  // The half-chain rod finds 3,058,405 inches of The Teeth, where the chain found 2,455,116.
+  expect tab.texts(css("#report dt"))[0] == "7,723 steps × 33 ft"
+  expect tab.texts(css("#report dd")) == [
+    "48 mi 1,419 ft",
+    "+ 8 ft 1 in",
+    "48 mi 1,427 ft 1 in",
+    "− 38 mi 3,953 ft",
+    "9 mi 2,754 ft 1 in",
+    "£628 8s 6¼d",
+  ]
+  expect tab.attribute(css(".measured:nth-last-of-type(2)"), "data-tip") == "chain rod: 38.75 mi"
+
+  tab.click("Field book")
+  expect tab.texts(css("tbody td")).chunks(6).list()[7].join("; ")
+    == "The Teeth; 33 ft; 7,723; 8 ft 1 in; 48 mi 1,427 ft 1 in; £628 8s 6¼d"
 }

@@ -1,6 +1,6 @@
 import test_tabs { css, wait }
 import ../helpers { figure, open_game, test_start }
-import ../rules/firms { firm_with }
+import ../rules/firms { complete, firm_with }
 import ../rules/game { Game }
 
 with test_tabs
@@ -37,4 +37,21 @@ test "the list and the panel give their times at the firm's own pace" {
   wait(2s)
   expect figure(tab, "#row-gannet small") == "Mr Pym, step 36,180"
   expect figure(tab, "#outlook") == "Expect about £745 in 64 min."
+}
+
+test "Send carries on a recalled survey with its own rod, though a shorter one has been bought" {
+  var firm = firm_with(:half_mile)
+  expect firm.send(:teeth, :half_mile)
+  _ = firm.work(4000)
+  firm.recall(:teeth)
+  for stretch in [Stretch.gannet, :loch, :stair] { complete(edit firm, stretch, :half_mile) }
+  expect firm.buy(:rod)
+  job = firm.plot(:teeth).job else panic("the survey has ended")
+  expect job.walk.steps > 0 and job.progress() < 0.4
+
+  tab = open_game(saved: Game { firm, clock: test_start })
+  tab.click("Send to The Teeth")
+  expect figure(tab, "#under-way h3") == "Mr Pym, with the half-mile rod"
+  expect figure(tab, "#row-teeth small") == "Mr Pym, step {job.walk.steps}"
+  expect tab.attribute(css("progress"), "value")?.to_float() == job.progress()
 }

@@ -211,3 +211,34 @@ test "steps that are too small to see redden the shore behind the last peg, and 
     expect not is_red(color_on(tab, framed, point)) and is_inked(tab, framed, point)
   }
 }
+
+test "a finished survey is red to its end, from afar and from close enough to see its steps" {
+  set_time_limit(120s)
+  game = Game { firm: firm_with(:fathom), clock: test_start, is_clerk_on_duty: false }
+  tab = open_game(saved: game)
+  tab.click("Gannet Cliffs")
+  wait(1s)
+  (shore, framed) = (Stretch.gannet.shore(), camera_on(tab, :gannet))
+  for point in sample(shore.outline(shore.bounds(), 10_000.0)[1..].list(), 20) {
+    expect is_red(color_on(tab, framed, point))
+  }
+
+  // Each press comes four times as close to the shore, until each perch step can be seen.
+  var close = copy framed
+  for _ in 0..4 {
+    tab.click("Zoom in")
+    close.jump(Shot { center: coast.nearest_shore(close, :gannet), scale: 4.0 * close.scale })
+  }
+
+  wait(2s)
+  points = points_along(:gannet, :perch)
+  var steps_seen = 0
+  for step in 3001..points.size / 20 {
+    middle = points[20 * step + 10]
+    if close.to_screen(middle).distance_to(close.middle()) > 220.0 { continue }
+    expect is_red(color_on(tab, close, middle))
+    steps_seen += 1
+  }
+
+  expect steps_seen >= 5
+}
