@@ -36,16 +36,36 @@ least £260."
 
 | Rule | Proved | Only tested |
 |-|-|-|
-| The shore is the same at every zoom and on every visit. | Each corner of an outline is at a place that depends on neither the zoom nor the view. The stretches join up. | That an outline has all the corners it should, and that the canvas shows it. That the island measures the same after every change to the code. |
-| A length is the whole rod steps plus the final gap. | A report's length is its steps times its rod, plus its gap. Each step counts one. The gap is the distance from the last peg to the end, rounded down to an inch, and is shorter than the rod. | That each step is one rod long, and ends at the first shore that the rod meets. Surveys are compared with a slow model that visits every corner. That the report which the firm files is that of a whole walk. |
-| A survey earns only its excess over the record. | It's paid a farthing for each inch over the record, and otherwise nothing. A record is the longest length reported, counting the old chart's. The purse plus what's been spent is just what the records have grown by. | That the page shows those figures. |
-| A finished survey pays no less than any "at least" that was shown for it. | The sum never falls while the survey keeps its pegs, and the pay is never less than the sum. | That the sum is all that the steps have earned, and that the panel shows it, rounded down. |
-| No time is given for a survey that has outrun its graph. | The panel is handed the sum in place of a guess just when the whole steps come to more than the graph suggests. Until then, a guess's steps lead to where the graph puts the end. | The length that the graph suggests, and the words on the page. |
-| The firm is honest. | It's never in debt, and a purchase costs its listed price. Whoever is out has been hired, has a rod that the firm owns, and is in one place. | That surveyors keep their pace, and that time away comes to the same as time spent watching. |
-| You can't spend your way into a dead end. | | A firm that buys everything on sale can still afford each next rod. |
+| The shore is the same at every zoom and on every visit. | Each corner of an outline is at a place that depends on neither the zoom nor the view, and the corners run in order. The stretches join up. Surveyors walk the same pieces of shore that the corners mark. | That an outline has all the corners it should, at six zooms from the widest to the closest. That the canvas shows it, which is read back with the fathom rod. That each rod finds the same length of each stretch after every change to the code. |
+| A length is the whole rod steps plus the final gap. | A report's length is its steps times its rod, plus its gap. The steps are those of one whole walk from the start, however often that was left and carried on. The gap is the distance from the last peg to the end, rounded down to an inch, and is shorter than the rod. No step goes back to an earlier piece of shore. | Finding the next peg: that it's one rod away, on a later piece, and at the first shore that the rod meets. That's tried for every step of every rod on the island. That the pegs are drawn where they are. |
+| A survey earns only its excess over the record. | It's paid a farthing for each inch over the record, and otherwise nothing. A record is the longest length reported, counting the old chart's. The purse plus what's been spent is just what the records have grown by. Each report has one payment, and those add up to the purse's gain. A rod is used on a stretch only once. | That the page shows those figures. |
+| A finished survey pays no less than any "at least" that was shown for it. | The sum is all that the whole steps have earned. It never falls while the survey keeps its pegs, and the pay is never less. | That the panel shows it, rounded down. |
+| No time is given for a survey that has outrun its graph. | The panel is handed the sum in place of a guess just when the whole steps come to more than the graph suggests. Until then, a guess's steps lead to where the graph puts the end. | The length that the graph suggests, and the words and times on the page. |
+| An order does what was asked, and nothing else. | Sending starts that stretch with that rod, and recalling keeps its pegs. Neither touches another stretch or the money. A purchase brings the next of that ware alone, and each rod is shorter and each kit quicker than the last. An order is refused only if the stretch is manned, the rod is used or not owned, or nobody is idle, and a purchase only if it's sold out, too dear or needs a shorter rod. | That each button gives the order and the price that it names, and that none can be given while time away is being added up. |
+| The firm is honest. | It's never in debt, and it has spent just the listed prices of what it owns. Whoever is out has been hired, has a rod that the firm owns, and is in one place. | The price list itself. |
+| Work goes by the clock. | However the time is cut up, an unfinished survey gets just that time at the firm's pace, and a recalled one stands still. Work never runs ahead of the time that it's given, and buys nothing. | That the page gives it the right time. That time away comes to the same as time spent watching, in when surveys end and what the clerk does next. |
+| The clerk only finds work for idle hands. | He does nothing unless he's hired and on duty. He hands out only the shortest rod, where no survey has been begun. When he looks, he leaves nobody idle who could be sent there. | That he looks each second, and which stretch he chooses. |
+| You can't spend your way into a dead end. | Whatever a firm has bought, it can afford the next rod once its records have reached the almanac's lengths for its own. | That the almanac has the lengths which the rods find. |
+| The contract ends when the foot rod has been all the way round. | It counts as finished just when every stretch has been measured with that rod. | The letters. |
 
-The graphs and their forecasts, the clerk, the camera and saving are only tested. A saved game is checked
-against the rules on money when it's loaded, but its reports aren't measured again.
+The graphs and their forecasts, the camera and saving are only tested. Nothing checks the lettering on
+the canvas, such as the scale bar's label.
+
+### Saved games
+
+The proofs start from a new firm. A saved game is **checked each time it's loaded**, and one that
+fails is put aside for a new game:
+
+- It has to keep the rules above on money, prices, surveyors and rods.
+- Its reports and its old chart have to match the almanac, which has each rod's length of each stretch.
+- Each unfinished survey is walked again from the almanac's last milestone, and has to come to the
+  same peg. That's under 10,000 steps a stretch.
+
+That these last two checks pass honest games and refuse edited ones is only tested. The saved clock
+can't be checked, so an edit can still skip the waiting, though it can't earn more than the shore holds.
+
+So to move the shore, or to change a price, would make people's saved games unreadable.
+almanac.tests stops the first, and `stet check` stops the second.
 
 ## Where the brief was silent
 
@@ -60,9 +80,9 @@ against the rules on money when it's loaded, but its reports aren't measured aga
 
 ## The code
 
-site/src/rules has the island and the game, with no page in them, and all the claims. Start with
-shore.stet and survey.stet. site/src/map draws the chart, site/src/desk has the panels around it,
-and office.stet holds the game and saves it.
+site/src/rules has the island and the game, with no page in them, and all the claims but the one on
+the contract's end. Start with shore.stet and survey.stet. site/src/map draws the chart,
+site/src/desk has the panels around it, and office.stet holds the game and saves it.
 
 It uses Stet's look, icons, dialogs, toasts, tooltips, tabs, data table, gestures and zoom buttons.
 These parts were left:
