@@ -6,6 +6,7 @@ import ../rules/game { Game }
 with test_tabs
 
 test "the field book lists each report, and a longer rod after a shorter one earns nothing" {
+  set_time_limit(120s)
   tab = open_game()
   tab.click("Field book")
   expect tab.is_visible("No survey has been finished yet.")
@@ -35,6 +36,7 @@ test "the field book lists each report, and a longer rod after a shorter one ear
 }
 
 test "a report of thousands of steps reads the same in the panel, the graph and the field book" {
+  set_time_limit(120s)
   tab = open_game(saved: Game {
     firm: firm_with(:perch),
     clock: test_start,

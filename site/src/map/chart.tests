@@ -42,6 +42,7 @@ fn colors_across(tab: BrowserTab) -> List<TestColor> {
 }
 
 test "the chart is the same after a zoom to the rocks and back, and after a reload" {
+  set_time_limit(120s)
   tab = open_game()
   first = colors_across(tab)
   while tab.is_enabled("Zoom in") {

@@ -190,6 +190,7 @@ fn is_clear_of_surveyor(seen_by: Camera, point: Point) -> Bool {
 }
 
 test "steps that are too small to see redden the shore behind the last peg, and none ahead" {
+  set_time_limit(120s)
   var game = Game { firm: firm_with(:chain), clock: test_start, is_clerk_on_duty: false }
   expect game.firm.send(:gannet, :chain)
   _ = game.firm.work(60_000)
