@@ -172,3 +172,27 @@ test "time away doesn't undo what couldn't be saved" {
   wait(1s)
   expect figure(tab, "#purse") == "£132 18s 5½d" and figure(tab, "#idle") == "2 of 2"
 }
+
+const other_save_warning =
+  "Another tab saved a game that can't be read here. Your next order will replace it with this one."
+
+test "an open tab warns of a save that it can't read, and doesn't save over it unasked" {
+  tab = open_game()
+  tab.click("Send to The Teeth")
+  tab.store(:local, "game", "a later version's game")
+  wait(8s)
+  expect tab.stored(:local, "game") == "a later version's game"
+  expect figure(tab, "#purse") == "£222 18s 5½d" and tab.is_visible(other_save_warning)
+
+  tab.click("Hire Miss Anning for £90")
+  expect tab.stored(:local, "game.unread") == "a later version's game"
+}
+
+test "an open tab keeps its game when the save is removed" {
+  tab = open_game()
+  tab.click("Send to The Teeth")
+  wait(8s)
+  tab.store(:local, "game", none)
+  wait(1s)
+  expect figure(tab, "#purse") == "£222 18s 5½d"
+}
