@@ -196,3 +196,29 @@ test "an open tab keeps its game when the save is removed" {
   wait(1s)
   expect figure(tab, "#purse") == "£222 18s 5½d"
 }
+
+// Two payments come in meanwhile, and The Teeth take long enough for a regular save.
+test "whatever becomes of the save, play goes on, and only an order replaces it" {
+  set_time_limit(120s)
+  var busy = Game { firm: firm_with(:quarter_mile), clock: test_start }
+  expect busy.firm.send(:teeth, :quarter_mile) and busy.firm.send(:sands, :quarter_mile)
+  honest = json.encode(busy)
+  text: Text? = each(none, "", honest.first_bytes(500), honest.replace("pym", "darwin"))
+  tab = open_game(saved: busy)
+  tab.set_frame_rate(1)
+  is_away = each(false, true)
+  if is_away { tab.hide() }
+  tab.store(:local, "game", text)
+  wait(30s)
+  if is_away { tab.show() }
+  wait(2s)
+  expect busy.run_until(test_start + 32_000).size == 2
+  expect figure(tab, "#purse") == words.money(busy.firm.purse)
+  expect tab.count(css(".toast[data-kind=warning]")) == (if text is none { 0 } else { 1 })
+  expect text is none or tab.stored(:local, "game") == text
+
+  tab.click("Send to Long Strand")
+  tab.reload()
+  wait(1s)
+  expect figure(tab, "#purse") == words.money(busy.firm.purse)
+}
