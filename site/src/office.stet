@@ -42,20 +42,32 @@ fn now() -> SafeInt {
 }
 
 task keep_time {
-  if @saved.is_unreadable {
-    toasts.show(
-      "Your saved game couldn't be read, so this is a new one.",
-      kind: :warning,
-      duration: 0s,
-    )
+  loop {
+    _ = await Window.next_frame()
+    work()
+    if is_save_due() { save_work() }
+  }
+}
+
+task warn_of_unreadable_save {
+  var was_unreadable = @saved.is_unreadable
+  if was_unreadable {
+    warn("Your saved game couldn't be read, so this is a new one.")
   }
 
   loop {
     _ = await Window.next_frame()
-    work()
-    if is_save_due() { save() }
+    if @saved.is_unreadable and not was_unreadable {
+      warn(
+        "Another tab saved a game that can't be read here. Your next order will replace it with this one."
+      )
+    }
+
+    was_unreadable = @saved.is_unreadable
   }
 }
+
+fn warn(text: Str) { toasts.show(text, kind: :warning, duration: 0s) }
 
 fn is_save_due() -> Bool {
   is_busy = @game.firm.steps_a_minute() > 0
@@ -75,7 +87,7 @@ fn work() {
     earlier.extend(payments)
   } else if not payments.is_empty() {
     for payment in payments { @windfalls[payment.stretch] = payment }
-    save()
+    save_work()
   }
 
   if @game.clock == time and @back_pay.take() is some(all) { welcome_back(all) }
@@ -88,10 +100,16 @@ fn welcome_back(payments: [Payment]) {
     "While you were away, {payments.size.with_noun("survey")} brought in {pay}.",
     duration: 10s,
   )
-  save()
+  save_work()
 }
 
-fn load() { @game = @saved.value }
+// If the save has been removed, the game in hand is all that there is.
+fn load() { @game = @saved.found else return }
+
+// A save that can't be read may be a later version's, so it takes an order to replace it.
+fn save_work() {
+  if not @saved.is_unreadable { save() }
+}
 
 fn save() {
   @saved.set(@game)
