@@ -1,5 +1,5 @@
 import json
-import test_tabs { becomes_true, css, wait }
+import test_tabs { BrowserTab, becomes_true, css, wait }
 import ./helpers { figure, open_game, test_start }
 import ./rules/firms { firm_with }
 
@@ -221,4 +221,33 @@ test "whatever becomes of the save, play goes on, and only an order replaces it"
   tab.reload()
   wait(1s)
   expect figure(tab, "#purse") == words.money(busy.firm.purse)
+}
+
+// A day's work with the perch rod takes a few frames to add up.
+fn open_after_a_day() -> BrowserTab {
+  tab = open_game(saved: Game { firm: firm_with(:perch), clock: test_start - 86_400_000 })
+  expect tab.is_visible(css(".catching-up"))
+  tab
+}
+
+// The same game, as another tab has it once that's done.
+fn caught_up() -> Game {
+  var done = Game { firm: firm_with(:perch), clock: test_start - 86_400_000 }
+  _ = done.run_until(test_start)
+  done
+}
+
+test "a tab that was frozen while adding up doesn't undo what was bought meanwhile" {
+  set_time_limit(120s)
+  tab = open_after_a_day()
+  tab.hide()
+  var elsewhere = caught_up()
+  expect elsewhere.firm.buy(:rod)
+  tab.store(:local, "game", json.encode(elsewhere), is_heard: false)
+  wait(10s)
+  tab.show()
+  wait(5s)
+  tab.reload()
+  wait(1s)
+  expect figure(tab, "#ware-rod strong") == "Yard rod"
 }
