@@ -251,3 +251,24 @@ test "a tab that was frozen while adding up doesn't undo what was bought meanwhi
   wait(1s)
   expect figure(tab, "#ware-rod strong") == "Yard rod"
 }
+
+// The other tab's order comes just before each kind of save that this one makes by itself: the
+// regular one, a payment's, and the one after time away.
+test "no save of a tab's own undoes an order that it hasn't heard of" {
+  set_time_limit(120s)
+  (watched, away) = each((20s, 0s), (4s, 0s), (4s, 1m))
+  var elsewhere = Game { firm: firm_with(:quarter_mile), clock: test_start }
+  expect elsewhere.firm.send(:teeth, :quarter_mile) and elsewhere.firm.send(:sands, :quarter_mile)
+  tab = open_game(saved: elsewhere)
+  wait(watched)
+  _ = elsewhere.run_until(test_start + 4000)
+  elsewhere.firm.recall(:teeth)
+  tab.hide()
+  tab.store(:local, "game", json.encode(elsewhere), is_heard: false)
+  wait(away)
+  tab.show()
+  wait(8s)
+  tab.reload()
+  wait(1s)
+  expect figure(tab, "#row-teeth small") == "Called off, step 8"
+}
