@@ -75,12 +75,10 @@ fn is_save_due() -> Bool {
 }
 
 fn work() {
+  // A tab that the browser had frozen may not have heard of another tab's saves.
+  @saved.read_again()
   time = now()
-  if @back_pay is none and time - @game.clock > least_absence {
-    // A tab that the browser had frozen may not have heard of another tab's saves.
-    @saved.read_again()
-    @back_pay = []
-  }
+  if @back_pay is none and time - @game.clock > least_absence { @back_pay = [] }
 
   payments = @game.run_until(time, most_steps: steps_per_frame)
   if edit @back_pay is some(earlier) {
