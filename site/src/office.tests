@@ -272,3 +272,13 @@ test "no save of a tab's own undoes an order that it hasn't heard of" {
   wait(1s)
   expect figure(tab, "#row-teeth small") == "Called off, step 8"
 }
+
+test "a tab doesn't announce part of the back pay when another has added it all up" {
+  set_time_limit(120s)
+  tab = open_after_a_day()
+  wait(250ms)
+  expect tab.is_visible(css(".catching-up")) and figure(tab, "#coast") != "198.58 mi"
+  tab.store(:local, "game", json.encode(caught_up()))
+  wait(1s)
+  expect figure(tab, "#coast") == "234.09 mi" and figure(tab, ".toast") == ""
+}
