@@ -282,3 +282,20 @@ test "a tab doesn't announce part of the back pay when another has added it all 
   wait(1s)
   expect figure(tab, "#coast") == "234.09 mi" and figure(tab, ".toast") == ""
 }
+
+test "whenever a save arrives, the welcome back is for just what's added to that one" {
+  set_time_limit(120s)
+  (arriving, welcome) = each(
+    (Game { firm: Firm(), clock: test_start }, ""),
+    (
+      Game { firm: firm_with(:perch), clock: test_start - 3_600_000 },
+      "While you were away, 10 surveys brought in £2,343 6s. ×",
+    ),
+  )
+
+  tab = open_after_a_day()
+  wait(each(0ms, 250ms))
+  tab.store(:local, "game", json.encode(arriving))
+  wait(5s)
+  expect figure(tab, ".toast") == welcome
+}
