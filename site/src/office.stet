@@ -102,7 +102,14 @@ fn welcome_back(payments: [Payment]) {
 }
 
 // If the save has been removed, the game in hand is all that there is.
-fn load() { @game = @saved.found else return }
+fn load() {
+  if @saved.found is some(found) { take_up(found) }
+}
+
+fn take_up(take other: Game) {
+  @game = other
+  @back_pay = none
+}
 
 // A save that can't be read may be a later version's, so it takes an order to replace it.
 fn save_work() {
@@ -137,8 +144,7 @@ pub fn set_clerk_on_duty(is_on_duty: Bool) {
 }
 
 pub fn start_afresh() {
-  @game = Game { firm: Firm(), clock: now() }
-  @back_pay = none
+  take_up(Game { firm: Firm(), clock: now() })
   @windfalls.clear()
   @selected = :teeth
   save()

@@ -289,7 +289,7 @@ test "whenever a save arrives, the welcome back is for just what's added to that
     (Game { firm: Firm(), clock: test_start }, ""),
     (
       Game { firm: firm_with(:perch), clock: test_start - 3_600_000 },
-      "While you were away, 10 surveys brought in £2,343 6s. ×",
+      "While you were away, 10 surveys brought in £2,343 6s 2d. ×",
     ),
   )
 
