@@ -1,11 +1,14 @@
 import widgets/dialog
 import widgets/toasts
 import widgets/tooltips
+import ./attention { Attention, WindowFocus }
 import ./desk/dispatch { Dispatch }
 import ./desk/drawers { Drawers }
 import ./desk/masthead { Masthead }
 import ./map/chart { Chart }
 import ./office
+
+with Attention = WindowFocus {}
 
 view Page() {
   <div class="desk light">

@@ -1,5 +1,6 @@
 import json
 import test_tabs { BrowserTab, becomes_true, css, wait }
+import ./attention { Attention }
 import ./helpers { figure, open_game, test_start }
 import ./rules/firms { firm_with }
 
@@ -298,4 +299,23 @@ test "whenever a save arrives, the welcome back is for just what's added to that
   tab.store(:local, "game", json.encode(arriving))
   wait(5s)
   expect figure(tab, ".toast") == welcome
+}
+
+type Elsewhere {}
+
+Elsewhere is Attention {
+  fn is_here(self) -> Bool { false }
+}
+
+// A browser has no lock on its storage, so a save from here could cross an order in another window.
+test "a window that isn't being used saves nothing by itself" with Attention = Elsewhere {} {
+  tab = open_game()
+  tab.click("Send to The Teeth")
+  ordered = tab.stored(:local, "game")
+  wait(8s)
+  expect figure(tab, "#purse") == "£222 18s 5½d" and tab.stored(:local, "game") == ordered
+
+  tab.reload()
+  wait(1s)
+  expect figure(tab, "#purse") == "£222 18s 5½d"
 }
