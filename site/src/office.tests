@@ -319,3 +319,26 @@ test "a window that isn't being used saves nothing by itself" with Attention = E
   wait(1s)
   expect figure(tab, "#purse") == "£222 18s 5½d"
 }
+
+type BackIn { seconds: Int }
+
+BackIn is Attention {
+  fn is_here(self) -> Bool { Clock.now().ms() >= test_start + 1000 * @seconds }
+}
+
+// That takes in both payments and a regular save, or else the save after time away.
+test "work is saved only once the player is back" with Attention = BackIn { seconds: 35 } {
+  set_time_limit(120s)
+  var busy = Game { firm: firm_with(:quarter_mile), clock: test_start - each(0, 60_000) }
+  expect busy.firm.send(:teeth, :quarter_mile) and busy.firm.send(:sands, :quarter_mile)
+  tab = open_game(saved: busy)
+  tab.set_frame_rate(1)
+  wait(34s)
+  expect figure(tab, "#idle") == "4 of 4" and tab.stored(:local, "game") == json.encode(busy)
+
+  // The fake's clock lags during a wait, so it's the second of these that finds the player back.
+  wait(2s)
+  wait(2s)
+  expect busy.run_until(test_start + 38_000).size == 2
+  expect audit.read_game(tab.stored(:local, "game") else "")?.firm == busy.firm
+}
