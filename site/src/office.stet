@@ -1,6 +1,7 @@
 // The game that's being played: its clock, its saving, and the orders that the page can give it.
 import storage
 import widgets/toasts
+import ./attention { Attention }
 import ./rules/audit
 import ./rules/catalogue { Ware }
 import ./rules/firm { Firm, Payment }
@@ -25,6 +26,7 @@ var game: Game = @saved.value
 
 // When a save was last tried, so that full storage isn't tried again in every frame.
 var saved_at = 0
+var has_unsaved_pay = false
 
 // The pay that came in while the page was closed or hidden, until that has all been worked out.
 var back_pay: List<Payment>? = none
@@ -45,7 +47,7 @@ task keep_time {
   loop {
     _ = await Window.next_frame()
     work()
-    if is_save_due() { save_work() }
+    if is_save_due() and may_save_unasked() { save() }
   }
 }
 
@@ -71,8 +73,13 @@ fn warn(text: Str) { toasts.show(text, kind: :warning, duration: 0s) }
 
 fn is_save_due() -> Bool {
   is_busy = @game.firm.steps_a_minute() > 0
-  is_busy and not @is_catching_up and (@game.clock - @saved_at).abs() > save_interval
+  is_stale = is_busy and (@game.clock - @saved_at).abs() > save_interval
+  not @is_catching_up and (@has_unsaved_pay or is_stale)
 }
+
+// A browser has no lock on its storage, so a window that isn't being used could undo an order in
+// the one that is. And a save that can't be read may be a later version's.
+fn may_save_unasked() -> Bool { Attention.is_here() and not @saved.is_unreadable }
 
 fn work() {
   // A tab that the browser had frozen may not have heard of another tab's saves.
@@ -81,11 +88,11 @@ fn work() {
   if @back_pay is none and time - @game.clock > least_absence { @back_pay = [] }
 
   payments = @game.run_until(time, most_steps: steps_per_frame)
+  if not payments.is_empty() { @has_unsaved_pay = true }
   if edit @back_pay is some(earlier) {
     earlier.extend(payments)
-  } else if not payments.is_empty() {
+  } else {
     for payment in payments { @windfalls[payment.stretch] = payment }
-    save_work()
   }
 
   if @game.clock == time and @back_pay.take() is some(all) { welcome_back(all) }
@@ -98,7 +105,6 @@ fn welcome_back(payments: [Payment]) {
     "While you were away, {payments.size.with_noun("survey")} brought in {pay}.",
     duration: 10s,
   )
-  save_work()
 }
 
 // If the save has been removed, the game in hand is all that there is.
@@ -109,16 +115,13 @@ fn load() {
 fn take_up(take other: Game) {
   @game = other
   @back_pay = none
-}
-
-// A save that can't be read may be a later version's, so it takes an order to replace it.
-fn save_work() {
-  if not @saved.is_unreadable { save() }
+  @has_unsaved_pay = false
 }
 
 fn save() {
   @saved.set(@game)
   @saved_at = @game.clock
+  @has_unsaved_pay = false
 }
 
 pub fn select(stretch: Stretch) { @selected = stretch }
