@@ -19,3 +19,15 @@ test "on a phone, everything fits and can be reached by the tabs" {
   wait(1s)
   expect tab.count(role(:tab)) == 0 and tab.is_visible("Send to Rattle Bank")
 }
+
+test "going back to the list doesn't announce an old payment again" {
+  tab = open_game()
+  tab.resize(360, 740)
+  tab.click("Send to The Teeth")
+  wait(8s)
+  expect figure(tab, ".windfall") == "+£222 18s 5½d"
+  tab.click(role(:tab, "The Teeth"))
+  wait(4s)
+  tab.click(role(:tab, "All shores"))
+  expect figure(tab, ".windfall") == ""
+}
