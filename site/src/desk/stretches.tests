@@ -55,3 +55,18 @@ test "Send carries on a recalled survey with its own rod, though a shorter one h
   expect figure(tab, "#row-teeth small") == "Mr Pym, step {job.walk.steps}"
   expect tab.attribute(css("progress"), "value")?.to_float() == job.progress()
 }
+
+test "each payment's badge is there for the three seconds after it, and at no other time" {
+  set_time_limit(120s)
+  var game = Game { firm: firm_with(:half_mile), clock: test_start }
+  for stretch in [Stretch.sands, :strand, :gannet] { expect game.firm.send(stretch, :half_mile) }
+  tab = open_game(saved: game)
+  var paid_at = Map<Stretch, Int>()
+  for now in 250..14_000 by 250 {
+    for payment in game.run_until(test_start + now) { paid_at[payment.stretch] = now }
+    expect tab.count(css(".windfall")) == paid_at.count((_, time) => now - time < 3000)
+    wait(250ms)
+  }
+
+  expect paid_at.size == 3
+}
