@@ -36,7 +36,7 @@ pub live is_clerk_on_duty = @game.is_clerk_on_duty
 pub live is_catching_up = @back_pay is not none
 pub var selected = Stretch.teeth
 
-// The latest pay for each stretch, among those that came in while the player was watching.
+// The pay that has just come in for each stretch, while the player was watching.
 pub var windfalls = Map<Stretch, Payment>()
 
 fn now() -> SafeInt {
@@ -92,10 +92,19 @@ fn work() {
   if edit @back_pay is some(earlier) {
     earlier.extend(payments)
   } else {
-    for payment in payments { @windfalls[payment.stretch] = payment }
+    for payment in payments { announce(payment) }
   }
 
   if @game.clock == time and @back_pay.take() is some(all) { welcome_back(all) }
+}
+
+// A windfall lasts as long as its animation in stretches.css.
+action announce(payment: Payment) {
+  overlap if running
+
+  @windfalls[payment.stretch] = payment
+  await sleep(3s)
+  @windfalls.retain((_, shown) => shown != payment)
 }
 
 fn welcome_back(payments: [Payment]) {
