@@ -29,3 +29,12 @@ test "a beach's graph is flat" {
   wait(8s)
   expect figure(tab, "figcaption") == "Smooth: halving the rod adds about 1%."
 }
+
+test "the keyboard can read the length that the graph guesses" {
+  tab = open_game()
+  tab.click("Survey it")
+  wait(8s)
+  tab.press_in("Rod", "shift+tab")
+  wait(1s)
+  expect tab.is_visible("half-mile rod: perhaps 12.90 mi")
+}
