@@ -68,3 +68,20 @@ test "no order can be given until the time away has been added up" {
   press_over(tab, send)
   expect figure(tab, "#idle") == "7 of 8" and figure(tab, "#row-loch small") == "Mr Pym, step 0"
 }
+
+test "Tab reaches every tooltip on the desk" {
+  set_time_limit(120s)
+  tab = open_game(saved: Game { firm: firm_with(:half_mile), clock: test_start })
+  var tips = Set<Text>()
+  for _ in 0..45 {
+    tab.press("tab")
+    focused = css("[data-tip]:focus")
+    if tab.count(focused) == 0 { continue }
+    wait(500ms)
+    tip = tab.attribute(focused, "data-tip") else panic("it has no tip")
+    expect figure(tab, "[role=tooltip]") == tip
+    _ = tips.add(tip)
+  }
+
+  expect tips.size == tab.count(css("[data-tip]"))
+}
