@@ -53,7 +53,7 @@ test "a report of thousands of steps reads the same in the panel, the graph and 
     "9 mi 2,754 ft 1 in",
     "£628 8s 6¼d",
   ]
-  expect tab.attribute(css(".measured:nth-last-of-type(2)"), "data-tip") == "chain rod: 38.75 mi"
+  expect tab.attribute(css(".measured:nth-of-type(8)"), "data-tip") == "chain rod: 38.75 mi"
 
   tab.click("Field book")
   expect tab.texts(css("tbody td")).chunks(6).list()[7].join("; ")

@@ -35,23 +35,21 @@ pub view Sparkline(account: Account) {
 
 pub view Graph(account: Account) {
   <figure>
-    <svg viewBox="0 0 304 194" role="img" aria-label="Length against rod. {in_words(account)}">
+    <svg viewBox="0 0 304 194" role="group" aria-label="Length against rod">
       <Grid axes={@shared_axes}/>
       for plot in office.firm.plots key plot.stretch {
         <polyline class="other" points={large.points(@shared_axes.line(plot.account))}/>
       }
-      <Guesses account={account} axes={@shared_axes}/>
       <polyline class="line" points={large.points(@shared_axes.line(account))}/>
       for i, report in account.reports() key i {
-        at = @shared_axes.place(report.rod, report.inches())
-        <circle
+        <Dot
           class="measured"
-          cx={large.x(at.x)}
-          cy={large.y(at.y)}
-          r="3.5"
-          data-tip="{report.rod.title} rod: {words.miles(report.inches())}"
+          at={@shared_axes.place(report.rod, report.inches())}
+          radius={3.5}
+          tip="{report.rod.title} rod: {words.miles(report.inches())}"
         />
       }
+      <Guesses account={account} axes={@shared_axes}/>
     </svg>
     <figcaption>{verdict(account)}</figcaption>
   </figure>
@@ -81,18 +79,27 @@ view Guesses(account: Account, axes: Axes) {
     if rod == axes.last_rod {
       <polyline class="onward" points={large.points([@from, at])}/>
     }
-    <circle
+    <Dot
       class="guessed"
-      cx={large.x(at.x)}
-      cy={large.y(at.y)}
-      r="3"
-      data-tip="{rod.title} rod: perhaps {words.miles(guess.inches)}"
+      at={at}
+      radius={3.0}
+      tip="{rod.title} rod: perhaps {words.miles(guess.inches)}"
     />
   }
 }
 
-fn in_words(account: Account) -> Text {
-  account.reports().map(it => "{it.rod.title} rod, {words.miles(it.inches())}.").join(" ")
+// A point on the graph. It takes the focus, so that the keyboard can read its tip too.
+view Dot(at: Point, radius: F64, tip: Str, ...circle) {
+  <circle
+    ...
+    cx={large.x(at.x)}
+    cy={large.y(at.y)}
+    r={radius}
+    tabindex="0"
+    role="img"
+    aria-label={tip}
+    data-tip={tip}
+  />
 }
 
 fn verdict(account: Account) -> Text {
