@@ -58,3 +58,16 @@ test "the chart is the same after a zoom to the rocks and back, and after a relo
   wait(1s)
   expect colors_across(tab) == first
 }
+
+// Where the menu opens as the button goes down, the page never hears that button come up.
+test "the chart doesn't follow the mouse after a right click" {
+  tab = open_game()
+  canvas = css("canvas")
+  before = colors_across(tab)
+  tab.point_at(canvas, 300.0, 300.0)
+  tab.pointer_down()
+  tab.fire_event(canvas, "contextmenu")
+  tab.point_at(canvas, 100.0, 100.0)
+  wait(1s)
+  expect colors_across(tab) == before
+}
