@@ -28,6 +28,8 @@ pub view Chart() {
       on.pointermove={if @pointers.move(event) is some(motion) { lens.follow(motion) }}
       on.pointerup={if @pointers.lift(event) { choose_at(Point { x: event.x, y: event.y }) }}
       on.pointercancel={@pointers.cancel(event)}
+      // The browser's menu may swallow the release of the button that opened it.
+      on.contextmenu={if not event.touch { @pointers = gestures.Pointers.new() }}
       on.wheel.prevent={lens.follow(gestures.wheel(event, always_zooms: true))}
       on.keydown={press_key(event)}
     ></canvas>
