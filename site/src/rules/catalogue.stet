@@ -134,6 +134,11 @@ pub fn Outfit.offer(self, ware: Ware) -> Offer? {
     offer.pounds == better.pounds() - @pounds()
   }
 
+  // It's held back only for want of the rod that the list names.
+  claim if result is some(offer) and @improved(ware) is some(better) and @could_be_bought() {
+    @has_rod(offer.needs) == better.could_be_bought()
+  }
+
   Outfit { rod, surveyor, kit, .. } = try @improved(ware)
   match ware {
     :rod => Offer { title: "{rod.title} rod", pounds: rod_pounds(rod), needs: @rod }

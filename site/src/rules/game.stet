@@ -47,12 +47,21 @@ spec fn plot_kept_pace(was: Plot, now: Plot, effort: Int, has_clerk: Bool) -> Bo
   if is_unfinished or not has_clerk { is_worked(was, now, effort) } else { true }
 }
 
+// No stretch has had more work than there was time for, even in surveys that have ended or that the
+// clerk began.
+spec fn took_time(was: Firm, now: Firm, milliseconds: Int) -> Bool {
+  every i in 0..stretch_count {
+    now.plots[i].toil() <= was.plots[i].toil() + milliseconds * was.outfit.kit.pace
+  }
+}
+
 // Works toward `now`. To keep the page lively it stops short after about `most_steps` steps.
 pub fn Game.run_until(edit self, now: SafeInt, most_steps: Int = Int.max_value()) -> List<Payment> {
   spec start = min(old @clock, now)
   spec top_pace = stretch_count * old @firm.outfit.kit.pace
   claim is_paid(old @firm, @firm, result)
   claim kept_pace(old self, @firm, @clock - start)
+  claim took_time(old @firm, @firm, @clock - start)
   claim @is_clerk_on_duty == old @is_clerk_on_duty
 
   // It never works ahead of time. It stops short only after some progress, and when there has been
@@ -68,6 +77,7 @@ pub fn Game.run_until(edit self, now: SafeInt, most_steps: Int = Int.max_value()
   @clock = min(@clock, now)
   while @clock < now and steps < most_steps {
     invariant is_paid(old @firm, @firm, payments) and kept_pace(old self, @firm, @clock - start)
+    invariant took_time(old @firm, @firm, @clock - start)
     invariant start <= @clock <= now and steps * 60_000 <= (@clock - start) * top_pace
 
     next_look = @clock.round_down(clerk_interval) + clerk_interval
@@ -77,17 +87,20 @@ pub fn Game.run_until(edit self, now: SafeInt, most_steps: Int = Int.max_value()
     spec before_work = @firm
     payments.append(@firm.work(u32(milliseconds)))
     proof work_keeps_pace(old self, before_work, @firm, @clock - start, milliseconds)
+    proof work_takes_time(old @firm, before_work, @firm, @clock - start, milliseconds)
     @clock += milliseconds
     if @clock < next_look { break }
 
     spec before_clerk = @firm
     if @firm.outfit.has_clerk and @is_clerk_on_duty {
       clerk.assign_idle(edit @firm)
+      proof clerk_takes_no_time(old @firm, before_clerk, @firm, @clock - start)
       proof clerk_keeps_pace(old self, before_clerk, @firm, @clock - start)
     }
 
     if @firm.steps_a_minute() == 0 {
       proof work_keeps_pace(old self, @firm, @firm, @clock - start, now - @clock)
+      proof work_takes_time(old @firm, @firm, @firm, @clock - start, now - @clock)
       @clock = now
     }
   }

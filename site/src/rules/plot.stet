@@ -56,6 +56,12 @@ pub spec fn Plot.is_true(self) -> Bool {
     and if @job is some(job) { job.walk.is_true(shore) }
 }
 
+// The effort that it takes to make all of its reports, and to bring its survey this far.
+pub spec fn Plot.toil(self) -> Int {
+  @account.entries.sum(entry => (entry.report.steps + 1) * effort_per_step)
+    + (if @job is some(job) { job.toil() } else { 0 })
+}
+
 // The old chart was made with a rod a league long, and is the first record to beat.
 pub fn Plot.new(stretch: Stretch) -> Plot {
   claim result.stretch == stretch and result.job is none and result.account.earned() == 0

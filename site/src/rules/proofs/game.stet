@@ -37,3 +37,31 @@ proof fn clerk_keeps_pace(was: Game, then: Firm, now: Firm, milliseconds: Int) {
 
   claim kept_pace(was, now, milliseconds)
 }
+
+proof fn work_takes_time(was: Firm, then: Firm, now: Firm, earlier: Int, later: Int) {
+  spec pace = was.outfit.kit.pace
+
+  require took_time(was, then, earlier), later >= 0
+  require every i in 0..stretch_count { is_worked(then.plots[i], now.plots[i], later * pace) }
+
+  claim took_time(was, now, earlier + later)
+
+  prove every i in 0..stretch_count {
+    now.plots[i].toil() <= then.plots[i].toil() + later * pace
+  } by {
+    toil_needs_effort(then.plots[i], now.plots[i], later * pace)
+  }
+}
+
+proof fn toil_needs_effort(was: Plot, now: Plot, effort: Int) {
+  require is_worked(was, now, effort), effort >= 0
+
+  claim now.toil() <= was.toil() + effort
+}
+
+// A survey that the clerk begins has no steps yet.
+proof fn clerk_takes_no_time(was: Firm, then: Firm, now: Firm, milliseconds: Int) {
+  require took_time(was, then, milliseconds), clerk.only_begins_surveys(then, now)
+
+  claim took_time(was, now, milliseconds)
+}
