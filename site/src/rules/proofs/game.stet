@@ -46,17 +46,7 @@ proof fn work_takes_time(was: Firm, then: Firm, now: Firm, earlier: Int, later: 
 
   claim took_time(was, now, earlier + later)
 
-  prove every i in 0..stretch_count {
-    now.plots[i].toil() <= then.plots[i].toil() + later * pace
-  } by {
-    toil_needs_effort(then.plots[i], now.plots[i], later * pace)
-  }
-}
-
-proof fn toil_needs_effort(was: Plot, now: Plot, effort: Int) {
-  require is_worked(was, now, effort), effort >= 0
-
-  claim now.toil() <= was.toil() + effort
+  prove every i in 0..stretch_count { now.plots[i].toil() <= then.plots[i].toil() + later * pace }
 }
 
 // A survey that the clerk begins has no steps yet.
