@@ -8,12 +8,25 @@ an island's coast, and has said nothing about the length of your measuring rod.
 
 It's written in Stet, whose pages are experimental. It has been tried only in Chromium.
 
+## Questions for the owner
+
+- **Should the shore be allowed to cross itself?** Seen whole it doesn't, but close up it does, 895
+  times, nearly all on the crags and the boulders. Surveyors follow it round each loop and are paid
+  for that. To untangle it would change the lengths, and so lose every saved game.
+- **Should the device's clock be trusted?** To set it forward skips the waiting, and the work is kept
+  when it's set back. That can't earn more than the shore holds. To stop it would take a server, or
+  no work while the page is closed.
+- **Should the page offer a way back to a save that it couldn't read?** The next order moves that to
+  the storage key `game.unread`, where only the browser's own tools can reach it. There's no way to
+  export a game either, so it goes when the browser's storage is cleared.
+
 ## How to play
 
 - **Send** a surveyor to one of the ten stretches. The chart follows them, and draws their steps in
   red over the last rod's in blue. You're paid when they reach the end.
 - **Read the graphs.** A line that climbs will go on paying, and a flat one won't. The dashes are a
-  guess from the line alone, and some shores change their nature as the rods get shorter.
+  guess from the line alone, and some shores change their nature as the rods get shorter. Point
+  or Tab to a dot for its length.
 - **Buy** shorter rods, from a mile down to a foot, and more surveyors, quicker kit and a clerk.
 - **Drag, scroll or pinch** the chart, or use the arrow keys, + and −. It zooms to single rocks.
 - **Leave it.** The game is saved in the browser, and work goes on while the page is closed. The
@@ -41,9 +54,9 @@ least £260."
 | A survey earns only its excess over the record. | It's paid a farthing for each inch over the record, and otherwise nothing. A record is the longest length reported, counting the old chart's. The purse plus what's been spent is just what the records have grown by. Each report has one payment, and those add up to the purse's gain. A rod is used on a stretch only once. | That the page shows those figures. |
 | A finished survey pays no less than any "at least" that was shown for it. | The sum is all that the whole steps have earned. It never falls while the survey keeps its pegs, and the pay is never less. | That the panel shows it, rounded down. |
 | No time is given for a survey that has outrun its graph. | The panel is handed the sum in place of a guess just when the whole steps come to more than the graph suggests. Until then, a guess's steps lead to where the graph puts the end. | The length that the graph suggests, and the words and times on the page. |
-| An order does what was asked, and nothing else. | Sending starts that stretch with that rod, and recalling keeps its pegs. Neither touches another stretch or the money. A purchase brings the next of that ware alone, and each rod is shorter and each kit quicker than the last. An order is refused only if the stretch is manned, the rod is used or not owned, or nobody is idle, and a purchase only if it's sold out, too dear or needs a shorter rod. | That each button gives the order and the price that it names, and that none can be given while time away is being added up. |
+| An order does what was asked, and nothing else. | Sending starts that stretch with that rod, and recalling keeps its pegs. Neither touches another stretch or the money. A purchase brings the next of that ware alone, and each rod is shorter and each kit quicker than the last. An order is refused only if the stretch is manned, the rod is used or not owned, or nobody is idle, and a purchase only if it's sold out, too dear or listed as needing a shorter rod. | That each button gives the order and the price that it names, and that none can be given while time away is being added up. |
 | The firm is honest. | It's never in debt, and it has spent just the listed prices of what it owns. Whoever is out has been hired, has a rod that the firm owns, and is in one place. | The price list itself. |
-| Work goes by the clock. | However the time is cut up, an unfinished survey gets just that time at the firm's pace, and a recalled one stands still. Work never runs ahead of the time that it's given, and buys nothing. | That the page gives it the right time. That time away comes to the same as time spent watching, in when surveys end and what the clerk does next. |
+| Work goes by the clock. | However the time is cut up, an unfinished survey gets just that time at the firm's pace, and a recalled one stands still. No stretch gets more steps than there was time for, counting surveys that have ended and those that the clerk began. Work buys nothing. | That the page gives it the right time. That time away comes to the same as time spent watching, in when surveys end and what the clerk does next. |
 | The clerk only finds work for idle hands. | He does nothing unless he's hired and on duty. He hands out only the shortest rod, where no survey has been begun. When he looks, he leaves nobody idle who could be sent there. | That he looks each second, and which stretch he chooses. |
 | You can't spend your way into a dead end. | Whatever a firm has bought, it can afford the next rod once its records have reached the almanac's lengths for its own. | That the almanac has the lengths which the rods find. |
 | The contract ends when the foot rod has been all the way round. | It counts as finished just when every stretch has been measured with that rod. | The letters. |
@@ -62,7 +75,12 @@ fails is put aside for a new game:
   same peg. That's under 10,000 steps a stretch.
 
 That these last two checks pass honest games and refuse edited ones is only tested. The saved clock
-can't be checked, so an edit can still skip the waiting, though it can't earn more than the shore holds.
+can't be checked, so an edit can still skip the waiting.
+
+Every order is saved at once. Work between orders is saved only while the window has the focus, so
+that it can't cross an order in another window, and the rest is worked out again on loading. If
+another tab saves a game that can't be read, an open tab warns of that, plays on, and saves nothing
+until its next order. It plays on if the save is removed, too.
 
 So to move the shore, or to change a price, would make people's saved games unreadable.
 almanac.tests stops the first, and `stet check` stops the second.
@@ -74,7 +92,9 @@ almanac.tests stops the first, and `stet check` stops the second.
 - A recalled survey keeps its pegs until you choose another rod there. The clerk leaves it alone.
 - Surveyors and kit go on sale with certain rods, because each rod has only so much to find.
 - Rocks, in the sea or on land, are scenery and aren't measured.
-- Tabs in one browser share a game. An order can be lost if two tabs save within a few milliseconds.
+- The clerk goes by the guessed pay for each step. That's the steepest graph, if the same rods have
+  been used everywhere.
+- Tabs in one browser share a game.
 - Time away is worked through step by step on your return. With the foot rod that can take half a
   minute.
 

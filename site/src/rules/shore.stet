@@ -28,7 +28,8 @@ fn Terrain.roughness(self, size: F64) -> F64 {
 // A span that's no longer than this, in inches, is straight.
 const grain = 2.0
 
-// How far the shore may swing round at a corner. With no limit it would curl up and cross itself.
+// How far the shore may swing round at a corner. This keeps it from curling up, though the roughest
+// shores still cross themselves here and there.
 const most_lean = 1.25
 
 // All of a span's shore is within this many times its size of its middle. A half is at most 0.791
