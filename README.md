@@ -11,7 +11,7 @@ It's written in Stet, whose pages are experimental. It has been tried only in Ch
 ## Questions for the owner
 
 - **Should the shore be allowed to cross itself?** Seen whole it doesn't, but close up it does, 895
-  times, nearly all on the crags and the boulders. Surveyors follow it round each loop and are paid
+  times, nearly all on the crags and the boulders. A short rod follows it round the loops, and is paid
   for that. To untangle it would change the lengths, and so lose every saved game.
 - **Should the device's clock be trusted?** To set it forward skips the waiting, and the work is kept
   when it's set back. That can't earn more than the shore holds. To stop it would take a server, or
