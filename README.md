@@ -8,22 +8,11 @@ an island's coast, and has said nothing about the length of your measuring rod.
 
 It's written in Stet, whose pages are experimental. It has been tried only in Chromium.
 
-## Questions for the owner
-
-- **Should the shore be allowed to cross itself?** Seen whole it doesn't, but close up it does, 895
-  times, nearly all on the crags and the boulders. A short rod follows it round the loops, and is paid
-  for that. To untangle it would change the lengths, and so lose every saved game.
-- **Should the device's clock be trusted?** To set it forward skips the waiting, and the work is kept
-  when it's set back. That can't earn more than the shore holds. To stop it would take a server, or
-  no work while the page is closed.
-- **Should the page offer a way back to a save that it couldn't read?** The next order moves that to
-  the storage key `game.unread`, where only the browser's own tools can reach it. There's no way to
-  export a game either, so it goes when the browser's storage is cleared.
-
 ## How to play
 
 - **Send** a surveyor to one of the ten stretches. The chart follows them, and draws their steps in
   red over the last rod's in blue. You're paid when they reach the end.
+- **Help** a survey that's under way, and it goes faster. You can put everyone on the best shore.
 - **Read the graphs.** A line that climbs will go on paying, and a flat one won't. The dashes are a
   guess from the line alone, and some shores change their nature as the rods get shorter. Point
   or Tab to a dot for its length.
@@ -31,6 +20,23 @@ It's written in Stet, whose pages are experimental. It has been tried only in Ch
 - **Drag, scroll or pinch** the chart, or use the arrow keys, + and −. It zooms to single rocks.
 - **Leave it.** The game is saved in the browser, and work goes on while the page is closed. The
   first rods take seconds, and the last takes hours.
+
+## Parties
+
+A survey under way has a party: its leader, who was sent first, and any number of helpers. They share
+one rod and one line of pegs, and a party of n walks n times as fast as one surveyor. Joining and
+leaving cost nothing, and lose no part of a step.
+
+- **Add a helper** in the panel, or **Help** in the list, brings someone. **Release a helper** makes
+  the one who joined last idle. **Recall** makes them all idle, as the survey's end does, and
+  **Carry on** sends one.
+- **Who goes** is the idle surveyor who was hired first. If nobody is idle, an order borrows the helper
+  who joined last from the largest party on another stretch, or the first in the list of those that
+  are equal. A leader is never borrowed. The panel says beforehand which stretch will lose a helper.
+- **The clerk** first begins surveys. Then he adds those still idle, one at a time, to the smallest
+  party, or the first in the list of those that are equal. He never borrows or releases anyone.
+- **The time left** of a survey under way goes by its party's pace. Any other time is for one surveyor.
+- **Twelve surveyors** can be hired. The last four need the foot rod.
 
 ## What a survey will bring
 
@@ -77,6 +83,9 @@ fails is put aside for a new game:
 That these last two checks pass honest games and refuse edited ones is only tested. The saved clock
 can't be checked, so an edit can still skip the waiting.
 
+A save keeps each party in its order of joining. In one from before there were parties, whoever is
+out leads a party of one.
+
 Every order is saved at once. Work between orders is saved only while the window has the focus, so
 that it can't cross an order in another window, and the rest is worked out again on loading. If
 another tab saves a game that can't be read, an open tab warns of that, plays on, and saves nothing
@@ -85,10 +94,20 @@ until its next order. It plays on if the save is removed, too.
 So to move the shore, or to change a price, would make people's saved games unreadable.
 almanac.tests stops the first, and `stet check` stops the second.
 
+## Limits
+
+- **The shore keeps its loops.** Seen whole it doesn't cross itself, but close up it does, 895 times,
+  nearly all on the crags and the boulders. A short rod follows it round the loops, and is paid for that.
+- **The device's clock is trusted.** To set it forward skips the waiting, and the work is kept when
+  it's set back. That can't earn more than the shore holds.
+- **There's no export, and no way back to an unreadable save.** A game goes when the browser's storage
+  is cleared. The next order moves a save that can't be read to the storage key `game.unread`, where
+  only the browser's own tools can reach it.
+
 ## Where the brief was silent
 
 - Each stretch starts with a record from the old chart, which was made with a three-mile rod.
-- One surveyor works a stretch at a time, and a rod is used on it once, since it would find the same.
+- A rod is used on a stretch once, since it would find the same.
 - A recalled survey keeps its pegs until you choose another rod there. The clerk leaves it alone.
 - Surveyors and kit go on sale with certain rods, because each rod has only so much to find.
 - Rocks, in the sea or on land, are scenery and aren't measured.
