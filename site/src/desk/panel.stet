@@ -18,8 +18,8 @@ pub view Panel() {
       <p>{lore.pilot_note(office.selected)}</p>
     </hgroup>
     <Graph account={@plot.account}/>
-    if @plot.job is some(job) and job.surveyor is some(surveyor) {
-      <UnderWay plot={@plot} job={job} who={surveyor.title}/>
+    if @plot.job is some(job) and job.party.first() is some(leader) {
+      <UnderWay plot={@plot} job={job} who={leader.title}/>
     } else {
       // The choice of rod starts over when there's reason to think again.
       <NextSurvey key={"{office.selected.name} {office.firm.outfit.rod.name}"} plot={@plot}/>

@@ -56,7 +56,7 @@ view StretchRow(plot: Plot) {
 
 fn status(plot: Plot, outfit: Outfit) -> Text {
   if plot.job is some(job) {
-    who = job.surveyor?.title else "Called off"
+    who = job.party.first()?.title else "Called off"
     return "{who}, step {Int(job.walk.steps).with_commas()}"
   }
 

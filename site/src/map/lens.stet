@@ -51,7 +51,7 @@ fn shot_of(stretch: Stretch) -> Shot {
   job = office.firm.plot(stretch).job else return whole
   rod_pixels = (16_000.0 / F64(office.firm.outfit.kit.pace)).clamp(16.0, 44.0)
   scale = rod_pixels / F64(job.walk.rod.inches)
-  if job.surveyor is none or scale < 1.4 * whole.scale { return whole }
+  if job.party.is_empty() or scale < 1.4 * whole.scale { return whole }
   Shot { center: Stride(stretch, job).position(), scale }
 }
 

@@ -28,7 +28,7 @@ table skin(who: Surveyor) -> Str {
 }
 
 pub fn paint(pen: Pen, camera: Camera, stretch: Stretch, job: Job) {
-  who = job.surveyor else return
+  who = job.party.first() else return
   stride = Stride(stretch, job)
   if stride.is_final_gap {
     surveys.paint_gap(pen, camera, stride.from, stride.position(), ink.red)

@@ -1,6 +1,6 @@
 import ./catalogue { Ware }
 import ./firm { Firm }
-import ./firms { firm_with }
+import ./firms { complete, firm_with }
 import ./rods { Rod }
 
 const busy = Game { firm: firm_with(:furlong) }
@@ -80,3 +80,21 @@ test "a peg that's been moved is refused" {
 }
 
 expect read_game("") is none and read_game(`{}`) is none
+
+// The last version wrote this, with two surveyors out and Devil's Stair recalled.
+const save_before_parties: Str = embed "save_before_parties.json"
+
+test "a game from before there were parties loads, with whoever is out leading a party of one" {
+  game = read_game(save_before_parties) else panic("it was refused")
+  expect game.firm.plot(:loch).party() == [:pym] and game.firm.plot(:gannet).party() == [:anning]
+  expect game.firm.plot(:stair).party().is_empty() and game.firm.purse == 338_999
+
+  // The same orders, given today.
+  var firm = Firm()
+  for stretch in [Stretch.teeth, :wreckers] { complete(edit firm, stretch, :mile) }
+  expect firm.buy(:surveyor) and firm.send(:stair, :mile) and firm.work(2500).is_empty()
+  firm.recall(:stair)
+  expect firm.send(:loch, :mile) and firm.work(1000).is_empty()
+  expect firm.send(:gannet, :mile) and firm.work(1500).is_empty()
+  expect game.firm == firm
+}

@@ -22,14 +22,15 @@ pub type Firm {
   claim @purse >= 0 and @spent >= 0
   // All that it owns was on sale to it, and was paid for at the listed price.
   claim @outfit.could_be_bought() and @spent == @outfit.pounds() * pound
-  // Whoever is out on the shore has been hired, and isn't in two places at once.
+  // Whoever is out on the shore has been hired, and isn't twice in one party or in two at once.
   claim every plot in @plots {
-    if plot.surveyor() is some(who) { @outfit.employs(who) }
+    every who in plot.party() { @outfit.employs(who) }
   }
+  claim every plot in @plots { plot.party().all_distinct(who => who) }
   // allow(slow-guard): there are only ten plots.
   claim every i, one in @plots {
     every j, other in @plots {
-      i == j or one.surveyor() is none or one.surveyor() != other.surveyor()
+      i == j or every who in one.party() { not other.party().has(who) }
     }
   }
   // Every survey that's under way is with a rod that the firm owns.
@@ -72,22 +73,22 @@ pub fn Firm.plot(self, stretch: Stretch) -> read Plot {
 pub fn Firm.coast(self) -> Int { @plots.sum(plot => plot.account.record) }
 
 pub spec fn Firm.is_idle(self, who: Surveyor) -> Bool {
-  Int(who) <= Int(@outfit.surveyor) and every plot in @plots { plot.surveyor() != who }
+  Int(who) <= Int(@outfit.surveyor) and every plot in @plots { not plot.party().has(who) }
 }
 
 pub fn Firm.idle_surveyors(self) -> List<Surveyor> {
   claim every who: Surveyor { result.has(who) == @is_idle(who) }
   claim result.size == Surveyor.all.count(who => @is_idle(who))
 
-  Surveyor.all.filter(who => @outfit.employs(who) and @plots.all(plot => plot.surveyor() != who))
+  Surveyor.all.filter(who => @outfit.employs(who) and @plots.all(plot => not plot.party().has(who)))
 }
 
 // How fast everyone who's out is working, all together.
 pub fn Firm.steps_a_minute(self) -> Int {
   claim 0 <= result <= stretch_count * @outfit.kit.pace
-  claim (result == 0) == every plot in @plots { plot.surveyor() is none }
+  claim (result == 0) == every plot in @plots { plot.party().is_empty() }
 
-  @plots.count(plot => plot.surveyor() is not none) * @outfit.kit.pace
+  @plots.sum(plot => plot.party().size) * @outfit.kit.pace
 }
 
 pub type Obstacle = being_surveyed | no_such_rod | already_measured | nobody_idle
@@ -96,13 +97,13 @@ pub type Obstacle = being_surveyed | no_such_rod | already_measured | nobody_idl
 pub fn Firm.obstacle(self, stretch: Stretch, rod: Rod) -> Obstacle? {
   // No order that makes sense is refused.
   claim (result is none)
-    == (@plots[Int(stretch)].surveyor() is none
+    == (@plots[Int(stretch)].party().is_empty()
       and rod.inches >= @outfit.rod.inches
       and not @plots[Int(stretch)].account.has_used(rod)
       and any who: Surveyor { @is_idle(who) })
 
   plot = @plot(stretch)
-  if plot.surveyor() is not none { return :being_surveyed }
+  if not plot.party().is_empty() { return :being_surveyed }
   if not @outfit.has_rod(rod) { return :no_such_rod }
   if plot.account.has_used(rod) { return :already_measured }
   if @idle_surveyors().is_empty() { return :nobody_idle }

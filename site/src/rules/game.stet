@@ -14,7 +14,7 @@ pub data Game {
   is_clerk_on_duty: Bool = true,
 }
 
-pub Game is Json
+pub Game is Json { is_saved = true }
 
 // The clerk looks up from his desk at each whole second.
 const clerk_interval = 1000

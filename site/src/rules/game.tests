@@ -4,7 +4,7 @@ import ./island { Stretch }
 const with_clerk = firm_with(:furlong)
 
 fn manned(game: Game) -> List<Stretch> {
-  Stretch.all.filter(stretch => game.firm.plot(stretch).surveyor() is not none)
+  Stretch.all.filter(stretch => not game.firm.plot(stretch).party().is_empty())
 }
 
 test "how the time is cut up makes no difference" (pauses: List<u16>, most_steps: u8) {

@@ -10,11 +10,24 @@ import ./survey { Report, Walk, measure }
 // Effort is a pace in steps a minute, times the milliseconds spent at it.
 pub const effort_per_step = 60_000
 
-// A survey that has been begun. If its surveyor is recalled, the pegs stay in for the next one.
-pub data Job { walk: Walk, surveyor: Surveyor?, effort: Size = 0 }
+// A survey that has been begun. Its party is in the order of joining, so the leader is first. If
+// they're recalled it's empty, and the pegs stay in for the next.
+pub data Job { walk: Walk, party: List<Surveyor>, effort: Size = 0 }
   where walk.peg.mark < last_mark and effort < effort_per_step
 
-pub Job is Json
+pub Job is Json {
+  version = 2
+  fn upgrade(take old: JobV1) -> Job {
+    party: List<Surveyor> = if old.surveyor is some(who) { [who] } else { [] }
+    Job { walk: old.walk, party, effort: old.effort }
+  }
+}
+
+// A job as it was saved before there were parties.
+data JobV1 { walk: Walk, surveyor: Surveyor?, effort: Size = 0 }
+  where walk.peg.mark < last_mark and effort < effort_per_step
+
+pub JobV1 is Json
 
 // How far along the stretch it has come, from 0 to 1.
 pub fn Job.progress(self) -> F64 { F64(@walk.peg.mark) / F64(last_mark) }
@@ -70,7 +83,10 @@ pub fn Plot.new(stretch: Stretch) -> Plot {
   Plot { stretch, account: Account(measure(stretch.shore(), :league)), job: none }
 }
 
-pub fn Plot.surveyor(self) -> Surveyor? { (try @job).surveyor }
+// Everyone who's at work here, in the order of joining.
+pub fn Plot.party(self) -> [Surveyor] {
+  if @job is some(job) { job.party } else { [] }
+}
 
 // The whole steps so far of the unfinished survey, if that's with this rod.
 pub fn Plot.steps_with(self, rod: Rod) -> Size {
@@ -101,7 +117,7 @@ pub spec fn is_begun(was: Plot, now: Plot, rod: Rod) -> Bool {
 
   is_from_right_place
     and job.walk.rod == rod
-    and job.surveyor is not none
+    and job.party.size == 1
     and now.stretch == was.stretch
     and identical(now.account, was.account)
 }
@@ -109,7 +125,7 @@ pub spec fn is_begun(was: Plot, now: Plot, rod: Rod) -> Bool {
 // Nobody is there now, and the pegs and the account are as they were.
 pub spec fn is_recalled(was: Plot, now: Plot) -> Bool {
   job = was.job else return identical(now, was)
-  identical(now.job, some(Job { ..job, surveyor: none }))
+  identical(now.job, some(Job { ..job, party: [] }))
     and now.stretch == was.stretch
     and identical(now.account, was.account)
 }
@@ -118,30 +134,30 @@ pub spec fn is_recalled(was: Plot, now: Plot) -> Bool {
 pub fn Plot.begin(edit self, rod: Rod, surveyor: Surveyor) {
   require not @account.has_used(rod)
 
-  claim is_begun(old self, self, rod) and @surveyor() == surveyor
+  claim is_begun(old self, self, rod) and @party() == [surveyor]
 
   if edit @job is some(job) and job.walk.rod == rod {
-    job.surveyor = surveyor
+    job.party = [surveyor]
   } else {
-    @job = Job { walk: Walk(@stretch.shore(), rod), surveyor }
+    @job = Job { walk: Walk(@stretch.shore(), rod), party: [surveyor] }
   }
 }
 
 pub fn Plot.recall(edit self) {
   claim is_recalled(old self, self)
 
-  if edit @job is some(job) { job.surveyor = none }
+  if edit @job is some(job) { job.party.clear() }
 }
 
 // Just this much effort has been spent on the survey, if anyone was there. It can't have ended
 // before there was enough for every step and for the gap.
 pub spec fn is_worked(was: Plot, now: Plot, effort: Int) -> Bool {
   before = was.job else return identical(now, was)
-  if before.surveyor is none { return identical(now, was) }
+  if before.party.is_empty() { return identical(now, was) }
   if now.job is some(after) {
     return after.toil() == before.toil() + effort
       and after.walk.rod == before.walk.rod
-      and after.surveyor == before.surveyor
+      and after.party == before.party
       and identical(now.account, was.account)
   }
 
@@ -152,7 +168,8 @@ pub spec fn is_worked(was: Plot, now: Plot, effort: Int) -> Bool {
     and (entry.report.steps + 1) * effort_per_step <= before.toil() + effort
 }
 
-// Has the surveyor spend some effort. If that finishes the survey, it's filed and the job ends.
+// Has the party spend so much effort between them. If that finishes the survey, it's filed and the
+// job ends.
 pub fn Plot.work(edit self, effort: Size) -> Entry? {
   claim @stretch == old @stretch
   claim is_worked(old self, self, effort)
@@ -164,14 +181,14 @@ pub fn Plot.work(edit self, effort: Size) -> Entry? {
       and entry.pay == max(0, entry.report.inches() - old @account.record)
       and @account.earned() == old @account.earned() + entry.pay
   } else {
-    identical(@account, old @account) and @surveyor() == old @surveyor()
+    identical(@account, old @account) and @party() == old @party()
   }
 
   // Neither more steps nor the final pay come to less than the survey was sure of.
   claim every rod: Rod { (result?.pay else @least_pay(rod)) >= old @least_pay(rod) }
 
   job = try @job
-  surveyor = try job.surveyor
+  if job.party.is_empty() { return none }
   shore = @stretch.shore()
   total = job.effort + effort
   var walk = job.walk
@@ -184,6 +201,6 @@ pub fn Plot.work(edit self, effort: Size) -> Entry? {
     }
   }
 
-  @job = Job { walk, surveyor, effort: total % effort_per_step }
+  @job = Job { walk, party: job.party, effort: total % effort_per_step }
   none
 }

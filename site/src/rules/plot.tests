@@ -20,7 +20,7 @@ test "a recalled survey stands still, and someone else can carry it on" {
   plot.recall()
   expect plot.work(100 * effort_per_step) is none and steps_taken(plot) == 5
   plot.begin(:half_mile, :anning)
-  expect steps_taken(plot) == 5 and plot.surveyor() == Surveyor.anning
+  expect steps_taken(plot) == 5 and plot.party() == [:anning]
   expect plot.work(20 * effort_per_step)?.report == Report { rod: :half_mile, steps: 24, gap: 9470 }
 }
 
