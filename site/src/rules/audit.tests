@@ -5,7 +5,13 @@ import ./rods { Rod }
 
 const busy = Game { firm: firm_with(:furlong) }
 
-type Order = send(Stretch, Rod) | recall(Stretch) | buy(Ware) | wait(u16)
+type Order =
+  | send(Stretch, Rod)
+  | help(Stretch)
+  | release(Stretch)
+  | recall(Stretch)
+  | buy(Ware)
+  | wait(u16)
 
 test "whatever has been played, its save is read back as it was" (
   is_new: Bool,
@@ -15,6 +21,8 @@ test "whatever has been played, its save is read back as it was" (
   for order in orders {
     match order {
       :send(stretch, rod) => _ = game.firm.send(stretch, rod)
+      :help(stretch) => _ = game.firm.add_helper(stretch)
+      :release(stretch) => game.firm.release_helper(stretch)
       :recall(stretch) => game.firm.recall(stretch)
       :buy(ware) => _ = game.firm.buy(ware)
       :wait(milliseconds) => _ = game.run_until(game.clock + Int(milliseconds))
@@ -97,4 +105,21 @@ test "a game from before there were parties loads, with whoever is out leading a
   expect firm.send(:loch, :mile) and firm.work(1000).is_empty()
   expect firm.send(:gannet, :mile) and firm.work(1500).is_empty()
   expect game.firm == firm
+}
+
+test "a save is refused if someone is in two parties, twice in one, or unhired" {
+  var firm = copy busy.firm
+  expect firm.send(:teeth, :furlong) and firm.add_helper(:teeth) and firm.send(:loch, :furlong)
+  (text, honest) = (json.encode(Game { firm }), `["pym","anning"]`)
+  expect text.contains(honest) and read_game(text.replace(honest, `["pym","fry"]`)) is not none
+  forged = each(
+    `["pym","okoro"]`,
+    `["okoro","anning"]`,
+    `["pym","pym"]`,
+    `["pym","anning","anning"]`,
+    `["pym","lal"]`,
+    `["lal","anning"]`,
+  )
+
+  expect read_game(text.replace(honest, forged)) is none
 }

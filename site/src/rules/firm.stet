@@ -4,7 +4,7 @@ import ./account { Entry }
 import ./catalogue { Outfit, Surveyor, Ware }
 import ./island { Stretch, stretch_count }
 import ./money { pound }
-import ./plot { Plot, is_begun, is_recalled, is_worked }
+import ./plot { Plot, is_begun, is_regrouped, is_worked }
 import ./rods { Rod }
 
 part proofs/firm
@@ -26,7 +26,12 @@ pub type Firm {
   claim every plot in @plots {
     every who in plot.party() { @outfit.employs(who) }
   }
-  claim every plot in @plots { plot.party().all_distinct(who => who) }
+  // allow(slow-guard): a party is no larger than the staff.
+  claim every plot in @plots {
+    every i, one in plot.party() {
+      every j, other in plot.party() { i == j or one != other }
+    }
+  }
   // allow(slow-guard): there are only ten plots.
   claim every i, one in @plots {
     every j, other in @plots {
@@ -81,6 +86,11 @@ pub fn Firm.idle_surveyors(self) -> List<Surveyor> {
   claim result.size == Surveyor.all.count(who => @is_idle(who))
 
   Surveyor.all.filter(who => @outfit.employs(who) and @plots.all(plot => not plot.party().has(who)))
+}
+
+// How many steps a minute the party on a stretch takes.
+pub fn Firm.party_pace(self, stretch: Stretch) -> Int {
+  @plot(stretch).party().size * @outfit.kit.pace
 }
 
 // How fast everyone who's out is working, all together.
@@ -145,8 +155,36 @@ pub fn Firm.send(edit self, stretch: Stretch, rod: Rod) -> Bool {
   true
 }
 
+pub fn Firm.can_help(self, stretch: Stretch) -> Bool {
+  not @plot(stretch).party().is_empty() and not @idle_surveyors().is_empty()
+}
+
+// Brings someone to a survey that's under way.
+pub fn Firm.add_helper(edit self, stretch: Stretch) -> Bool {
+  claim result == old @can_help(stretch)
+  claim if not result { identical(self, old self) }
+
+  if not @can_help(stretch) { return false }
+  @plots[Int(stretch)].join(@idle_surveyors()[0])
+  true
+}
+
+// Makes the helper who joined last idle. A leader who's alone stays.
+pub fn Firm.release_helper(edit self, stretch: Stretch) {
+  spec was = (old @plots)[Int(stretch)]
+  claim if was.party().size > 1 {
+    is_regrouped(was, @plots[Int(stretch)], was.party()[..was.party().size - 1])
+  } else {
+    identical(self, old self)
+  }
+
+  claim differs_only_at(old self, self, stretch)
+
+  if @plot(stretch).has_helper() { @plots[Int(stretch)].release() }
+}
+
 pub fn Firm.recall(edit self, stretch: Stretch) {
-  claim is_recalled((old @plots)[Int(stretch)], @plots[Int(stretch)])
+  claim is_regrouped((old @plots)[Int(stretch)], @plots[Int(stretch)], [])
   claim differs_only_at(old self, self, stretch)
   claim @purse == old @purse and @coast() == old @coast()
 
@@ -236,7 +274,7 @@ fn Firm.work_on(edit self, stretch: Stretch, milliseconds: u32) -> Entry? {
     == (old @plots)[Int(stretch)].account.entries
       + (if result is some(entry) { [entry] } else { [] })
 
-  entry = try @plots[Int(stretch)].work(Int(milliseconds) * @outfit.kit.pace)
+  entry = try @plots[Int(stretch)].work(Int(milliseconds) * @party_pace(stretch))
   @purse += entry.pay
   entry
 }

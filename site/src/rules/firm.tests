@@ -1,4 +1,4 @@
-import ./firms { survey_all }
+import ./firms { firm_with, survey_all }
 import ./survey { measure }
 
 test "a new firm has one surveyor, a mile rod and no money" {
@@ -59,13 +59,48 @@ test "a firm that buys everything on sale can still afford each next rod" {
   expect Ware.all.all(ware => firm.outfit.offer(ware) is none)
 }
 
-type Order = send(Stretch) | recall(Stretch) | buy(Ware) | wait(u16)
+// It has five surveyors, and hasn't used its rod.
+const firm_of_five = firm_with(:half_furlong)
+
+test "a party's pace changes with its size, and no part of a step is lost" {
+  var firm = firm_of_five
+  expect firm.outfit.kit.pace == 120 and firm.send(:teeth, :half_furlong)
+
+  // One surveyor takes a step in 500 milliseconds. These come to 350, 3 × 170 and 2 × 69.
+  _ = firm.work(350)
+  expect firm.add_helper(:teeth) and firm.add_helper(:teeth) and firm.party_pace(:teeth) == 360
+  _ = firm.work(170)
+  firm.release_helper(:teeth)
+  _ = firm.work(69)
+  expect firm.plot(:teeth).steps_with(:half_furlong) == 1
+  _ = firm.work(1)
+  expect firm.plot(:teeth).steps_with(:half_furlong) == 2
+}
+
+test "only a survey under way can be helped, and its leader can't be released" {
+  var firm = firm_of_five
+  expect not firm.add_helper(:teeth) and firm.send(:teeth, :half_furlong)
+  firm.release_helper(:teeth)
+  expect firm.add_helper(:teeth) and firm.plot(:teeth).party() == [:pym, :anning]
+  firm.recall(:teeth)
+  expect not firm.add_helper(:teeth) and firm.idle_surveyors().size == 5
+}
+
+type Order =
+  | send(Stretch)
+  | help(Stretch)
+  | release(Stretch)
+  | recall(Stretch)
+  | buy(Ware)
+  | wait(u16)
 
 test "whatever is ordered, each report is the stretch's true measure" (orders: List<Order>) {
   var firm = Firm()
   for order in orders {
     match order {
       :send(stretch) => _ = firm.send(stretch, firm.outfit.rod)
+      :help(stretch) => _ = firm.add_helper(stretch)
+      :release(stretch) => firm.release_helper(stretch)
       :recall(stretch) => firm.recall(stretch)
       :buy(ware) => _ = firm.buy(ware)
       :wait(milliseconds) => _ = firm.work(milliseconds)

@@ -122,10 +122,11 @@ pub spec fn is_begun(was: Plot, now: Plot, rod: Rod) -> Bool {
     and identical(now.account, was.account)
 }
 
-// Nobody is there now, and the pegs and the account are as they were.
-pub spec fn is_recalled(was: Plot, now: Plot) -> Bool {
-  job = was.job else return identical(now, was)
-  identical(now.job, some(Job { ..job, party: [] }))
+// The party is now this one. The pegs, the part of a step and the account are as they were.
+pub spec fn is_regrouped(was: Plot, now: Plot, party: [Surveyor]) -> Bool {
+  now.party() == party
+    and identical(now.job?.walk, was.job?.walk)
+    and now.job?.effort == was.job?.effort
     and now.stretch == was.stretch
     and identical(now.account, was.account)
 }
@@ -143,8 +144,27 @@ pub fn Plot.begin(edit self, rod: Rod, surveyor: Surveyor) {
   }
 }
 
+pub fn Plot.join(edit self, helper: Surveyor) {
+  require not @party().is_empty()
+
+  claim is_regrouped(old self, self, (old self).party() + [helper])
+
+  if edit @job is some(job) { job.party.push(helper) }
+}
+
+pub fn Plot.has_helper(self) -> Bool { @party().size > 1 }
+
+// Lets go of the helper who joined last.
+pub fn Plot.release(edit self) {
+  require @has_helper()
+
+  claim is_regrouped(old self, self, (old self).party()[..old @party().size - 1])
+
+  if edit @job is some(job) { _ = job.party.pop() }
+}
+
 pub fn Plot.recall(edit self) {
-  claim is_recalled(old self, self)
+  claim is_regrouped(old self, self, [])
 
   if edit @job is some(job) { job.party.clear() }
 }
