@@ -141,6 +141,15 @@ pub fn send(stretch: Stretch, rod: Rod) -> Bool {
   is_sent
 }
 
+pub fn add_helper(stretch: Stretch) {
+  if @game.firm.add_helper(stretch) { save() }
+}
+
+pub fn release_helper(stretch: Stretch) {
+  @game.firm.release_helper(stretch)
+  save()
+}
+
 pub fn recall(stretch: Stretch) {
   @game.firm.recall(stretch)
   save()

@@ -55,7 +55,7 @@ test "two tabs share one firm, and can't spend or earn the same money twice" {
   (one, other) = (open_game(), open_game())
   one.click("Send to The Teeth")
   wait(1s)
-  expect other.is_disabled("Send to The Teeth")
+  expect other.is_disabled("Help at The Teeth")
   wait(7s)
   other.click("Buy Stout boots for £120")
   one.click("Hire Miss Anning for £90")

@@ -14,6 +14,11 @@ fn join_parts(parts: [(Int, Str)]) -> Text {
   parts.filter(part => part.0 > 0).map(((count, unit)) => "{count.with_commas()}{unit}").join(" ")
 }
 
+pub fn listed(names: [Text]) -> Text {
+  if names.size < 2 { return names.join("") }
+  "{names[..names.size - 1].join(", ")} and {names[names.size - 1]}"
+}
+
 pub fn pounds(farthings: Int) -> Text { "£{(farthings / pound).with_commas()}" }
 
 // What's left over after the pounds, which is empty if that's nothing.

@@ -15,6 +15,11 @@ pub fn send(stretch: Stretch, rod: Rod) {
   if office.send(stretch, rod) { visit(stretch) }
 }
 
+pub fn help(stretch: Stretch) {
+  office.add_helper(stretch)
+  visit(stretch)
+}
+
 pub action start_afresh() {
   skip if running
 

@@ -7,6 +7,7 @@ import ../rules/rods { Rod }
 import ../words
 import ./graph { Graph }
 import ./orders
+import ./party { Party }
 import ./prospect { prospect }
 
 pub view Panel() {
@@ -45,13 +46,14 @@ view UnderWay(plot: Plot, job: Job, who: Str) {
     <p class="tally">
       "{@steps.with_noun("step")} × {@rod.short_title} = {words.miles(@steps * @rod.inches)} so far"
     </p>
-    if prospect(plot, @rod, office.firm.outfit.kit.pace, "Expect about") is some(outlook) {
+    if prospect(plot, @rod, office.firm.party_pace(plot.stretch), "Expect about") is some(outlook) {
       <p class="hint" id="outlook">{outlook}</p>
     }
     <div class="row">
       <button class="small" on.click={orders.visit(plot.stretch)}>"Watch"</button>
       <button class="small" on.click={office.recall(plot.stretch)}>"Recall"</button>
     </div>
+    <Party plot={plot}/>
   </div>
 }
 

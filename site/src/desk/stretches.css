@@ -53,6 +53,7 @@ li.selected { background: var(--paper); box-shadow: inset 4px 0 var(--red) }
 }
 
 .send:enabled { border-color: var(--navy); background: var(--navy); color: var(--vellum) }
+.send.help:enabled { background: none; color: var(--navy) }
 .send.spent { opacity: 0.15 }
 
 .windfall {

@@ -18,9 +18,22 @@ pub view StretchList() {
 }
 
 view StretchRow(plot: Plot) {
+  var has_just_sent = false
   live stretch = plot.stretch
   live rod = orders.usual_rod(plot, office.firm.outfit.rod)
   live obstacle = office.firm.obstacle(@stretch, @rod)
+  live is_under_way = not plot.party().is_empty()
+
+  // Send turns into Help, which the second half of a double click would then press.
+  fn press(click_count: Int) {
+    is_second_half = @has_just_sent and click_count == 2
+    @has_just_sent = not @is_under_way
+    if not @is_under_way {
+      orders.send(@stretch, @rod)
+    } else if not is_second_half {
+      orders.help(@stretch)
+    }
+  }
 
   <li id="row-{@stretch.name}" class.selected={office.selected == @stretch}>
     <button
@@ -44,12 +57,15 @@ view StretchRow(plot: Plot) {
     }
     <button
       class="small send"
-      class.spent={@obstacle is some(:being_surveyed | :already_measured)}
-      aria-label="Send to {@stretch.title}"
-      disabled={@obstacle is not none}
-      on.click={orders.send(@stretch, @rod)}
+      class.help={@is_under_way}
+      class.spent={@obstacle is some(:already_measured)}
+      aria-label="{if @is_under_way { "Help at" } else { "Send to" }} {@stretch.title}"
+      disabled={
+        if @is_under_way { not office.firm.can_help(@stretch) } else { @obstacle is not none }
+      }
+      on.click={press(event.click_count)}
     >
-      "Send"
+      if @is_under_way { "Help" } else { "Send" }
     </button>
   </li>
 }
@@ -57,7 +73,8 @@ view StretchRow(plot: Plot) {
 fn status(plot: Plot, outfit: Outfit) -> Text {
   if plot.job is some(job) {
     who = job.party.first()?.title else "Called off"
-    return "{who}, step {Int(job.walk.steps).with_commas()}"
+    helpers = if plot.has_helper() { " + {job.party.size - 1}" } else { "" }
+    return "{who}{helpers}, step {Int(job.walk.steps).with_commas()}"
   }
 
   if plot.account.has_used(outfit.rod) {

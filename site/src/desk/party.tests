@@ -1,0 +1,121 @@
+import test_tabs { BrowserTab, css, wait }
+import ../helpers { figure, open_game, test_start }
+import ../rules/firm { Firm }
+import ../rules/firms { complete, firm_with }
+import ../rules/game { Game }
+
+with test_tabs
+
+fn open_off_duty(firm: Firm) -> BrowserTab {
+  open_game(saved: Game { firm, clock: test_start, is_clerk_on_duty: false })
+}
+
+// A new game, once The Teeth have paid for a second surveyor.
+fn open_with_two() -> BrowserTab {
+  tab = open_game()
+  tab.click("Send to The Teeth")
+  wait(7s)
+  tab.click("Hire Miss Anning for £90")
+  tab
+}
+
+// Wreckers' Bight is a frame from its end, and pays what it would to one surveyor.
+fn expect_wreckers_to_end(tab: BrowserTab) {
+  expect figure(tab, "#purse") == "£132 18s 5½d" and tab.is_visible(css("#under-way"))
+  wait(250ms)
+  expect tab.texts(css("#report dt"))[0] == "11 steps × 1 mi"
+  expect tab.texts(css("#report dd"))[1] == "+ 553 ft 7 in"
+  expect figure(tab, "#report dd.pay") == "£220 4s ¼d" and figure(tab, "#idle") == "2 of 2"
+  wait(5s)
+  expect figure(tab, "#purse") == "£353 2s 5¾d"
+}
+
+test "a party of two takes half the time, for the same report and pay" {
+  tab = open_with_two()
+  tab.click("Send to Wreckers' Bight")
+  expect figure(tab, "#party") == "Mr Pym, at 90 steps a minute."
+  tab.click(each("Add a helper", "Help at Wreckers' Bight"))
+  expect figure(tab, "#party") == "Mr Pym and Miss Anning, at 180 steps a minute."
+  expect figure(tab, "#row-wreckers .send") == "Help" and figure(tab, "#idle") == "0 of 2"
+  expect tab.is_disabled("Add a helper") and tab.is_disabled("Help at Wreckers' Bight")
+  wait(3750ms)
+  expect_wreckers_to_end(tab)
+}
+
+test "a helper who comes and goes speeds up just the time between" {
+  tab = open_with_two()
+  tab.click("Send to Wreckers' Bight")
+  wait(2s)
+  tab.click("Add a helper")
+  expect figure(tab, "#row-wreckers small") == "Mr Pym + 1, step 3"
+  wait(2s)
+  tab.click("Release a helper")
+  expect figure(tab, "#row-wreckers small") == "Mr Pym, step 9"
+  expect tab.is_disabled("Release a helper")
+  wait(1750ms)
+  expect_wreckers_to_end(tab)
+}
+
+test "the time left goes by the party's pace, and any other time is for one surveyor" {
+  set_time_limit(120s)
+  tab = open_off_duty(firm_with(:fathom))
+  other_row = figure(tab, "#row-gannet small")
+  tab.click("Survey it")
+  expect figure(tab, "#outlook") == "Expect about £1,501 in 1 hr 41 min."
+  for (more, time) in [(1, "51 min"), (2, "25 min"), (4, "13 min")] {
+    for _ in 0..more { tab.click("Add a helper") }
+    expect figure(tab, "#outlook") == "Expect about £1,501 in {time}."
+  }
+
+  names =
+    "Mr Pym, Miss Anning, Mr Okoro, Dr Fry, Mrs Lal, Lt von Koch, Widow Tallow and Young Benoît"
+  expect figure(tab, "#party") == "{names}, at 5,760 steps a minute."
+  expect figure(tab, "#row-teeth small") == "Mr Pym + 7, step 0"
+  expect figure(tab, "#row-gannet small") == other_row
+  tab.click("Recall")
+  expect figure(tab, "#idle") == "8 of 8"
+  expect figure(tab, "#advice") == "The graph suggests about £1,501 in 1 hr 41 min."
+  tab.click("Carry on")
+  expect figure(tab, "#party") == "Mr Pym, at 720 steps a minute."
+}
+
+test "a party's order of joining is kept through a reload" {
+  tab = open_off_duty(firm_with(:furlong))
+  for order in ["Send to The Teeth", "Send to Loch Dreich", "Help at The Teeth"] {
+    tab.click(order)
+  }
+
+  tab.click("Loch Dreich")
+  tab.click("Recall")
+  tab.click("Help at The Teeth")
+  tab.reload()
+  wait(1s)
+  expect figure(tab, "#party") == "Mr Pym, Mr Okoro and Miss Anning, at 360 steps a minute."
+  tab.click("Release a helper")
+  tab.reload()
+  wait(1s)
+  expect figure(tab, "#party") == "Mr Pym and Mr Okoro, at 240 steps a minute."
+}
+
+test "a double click on Send doesn't also bring a helper, though one on Help brings two" {
+  tab = open_off_duty(firm_with(:furlong))
+  tab.double_click(css("#row-teeth .send"))
+  expect figure(tab, "#row-teeth small") == "Mr Pym, step 0"
+  tab.double_click(css("#row-teeth .send"))
+  expect figure(tab, "#row-teeth small") == "Mr Pym + 2, step 0"
+}
+
+test "two tabs share a party, and its survey is paid once" {
+  set_time_limit(120s)
+  var firm = Firm()
+  complete(edit firm, :teeth, :mile)
+  expect firm.buy(:surveyor)
+  (one, other) = (open_off_duty(firm), open_game())
+  one.click("Send to Wreckers' Bight")
+  other.click("Help at Wreckers' Bight")
+  expect one.is_disabled("Add a helper")
+  wait(5s)
+  for tab in [one, other] {
+    expect figure(tab, "#purse") == "£353 2s 5¾d" and figure(tab, "#idle") == "2 of 2"
+  }
+}
