@@ -7,7 +7,7 @@ import ../rules/rods { Rod }
 import ../words
 import ./graph { Graph }
 import ./orders
-import ./party { Party }
+import ./party { Borrowing, Party }
 import ./prospect { prospect }
 
 pub view Panel() {
@@ -82,7 +82,8 @@ view NextSurvey(plot: Plot) {
         "This pulls up the pegs of the unfinished {job.walk.rod.title} survey."
       </p>
     }
-    if @obstacle is some(:nobody_idle) {
+    if @obstacle is none { <Borrowing stretch={plot.stretch}/> }
+    if @obstacle is some(:nobody_to_spare) {
       <p class="hint">"Everyone is out. Wait, recall someone or hire another."</p>
     }
   </form>

@@ -1,5 +1,6 @@
 // Who's on a survey that's under way, and the orders that change that.
 import ../office
+import ../rules/island { Stretch }
 import ../rules/plot { Plot }
 import ../words
 
@@ -26,4 +27,18 @@ pub view Party(plot: Plot) {
     </button>
   </div>
   <p id="party" role="status">"{@names}, at {@pace.with_commas()} steps a minute."</p>
+  if office.firm.can_help(@stretch) {
+    <Borrowing stretch={@stretch}/>
+  } else {
+    <p class="hint">"Nobody is idle, and no other party has a helper to spare."</p>
+  }
+}
+
+// Says who an order for this stretch would take off other work, if anyone.
+pub view Borrowing(stretch: Stretch) {
+  if office.firm.lender(stretch) is some(lender) and office.firm.next_to_go(stretch) is some(who) {
+    <p class="hint" id="borrowing">
+      "Nobody is idle, so {lender.title} will lose a helper, {who.title}."
+    </p>
+  }
 }

@@ -119,3 +119,62 @@ test "two tabs share a party, and its survey is paid once" {
     expect figure(tab, "#purse") == "£353 2s 5¾d" and figure(tab, "#idle") == "2 of 2"
   }
 }
+
+// The first three hired are on The Teeth, and the other two on Gannet Cliffs.
+fn open_three_and_two() -> BrowserTab {
+  tab = open_off_duty(firm_with(:half_furlong))
+  tab.click("Send to The Teeth")
+  for _ in 0..2 { tab.click("Add a helper") }
+  tab.click("Send to Gannet Cliffs")
+  expect figure(tab, "#borrowing, #lenders") == ""
+  tab.click("Add a helper")
+  tab
+}
+
+test "with nobody idle, an order borrows the last helper of the largest party elsewhere" {
+  set_time_limit(120s)
+  tab = open_three_and_two()
+  tab.click("Long Strand")
+  expect figure(tab, "#borrowing") == "Nobody is idle, so The Teeth will lose a helper, Mr Okoro."
+  tab.click("Survey it")
+  expect figure(tab, "#party") == "Mr Okoro, at 120 steps a minute."
+  tab.click("Send to Picnic Sands")
+  expect figure(tab, "#party") == "Miss Anning, at 120 steps a minute."
+
+  tab.click("Gannet Cliffs")
+  expect tab.is_disabled("Add a helper") and figure(tab, "#borrowing") == ""
+  tab.click("The Teeth")
+  expect figure(tab, "#borrowing")
+    == "Nobody is idle, so Gannet Cliffs will lose a helper, Mrs Lal."
+  tab.click("Add a helper")
+  expect figure(tab, "#party") == "Mr Pym and Mrs Lal, at 240 steps a minute."
+  expect tab.is_disabled("Add a helper") and figure(tab, "#row-gannet small") == "Dr Fry, step 0"
+}
+
+test "the list says where its buttons would borrow from, until there are only leaders" {
+  set_time_limit(120s)
+  tab = open_three_and_two()
+  from_teeth = "Nobody is idle, so these borrow from The Teeth."
+  for stretch in ["Long Strand", "Picnic Sands"] {
+    expect figure(tab, "#lenders") == "{from_teeth} Help there borrows from Gannet Cliffs."
+    tab.click("Send to {stretch}")
+  }
+
+  expect figure(tab, "#lenders") == "Nobody is idle, so these borrow from Gannet Cliffs."
+  tab.click("Send to Loch Dreich")
+  expect figure(tab, "#lenders") == "" and tab.count(css(".send:enabled")) == 0
+}
+
+test "Carry on borrows too, and a rod that's been used gives no warning of it" {
+  set_time_limit(120s)
+  tab = open_three_and_two()
+  tab.click("Recall")
+  for _ in 0..2 { tab.click("Help at The Teeth") }
+  tab.click("Gannet Cliffs")
+  expect figure(tab, "#borrowing") == "Nobody is idle, so The Teeth will lose a helper, Mrs Lal."
+  tab.type("Rod", "mile rod ✓")
+  expect figure(tab, "#borrowing") == ""
+  tab.type("Rod", "half-furlong rod")
+  tab.click("Carry on")
+  expect figure(tab, "#party") == "Mrs Lal, at 120 steps a minute."
+}

@@ -1,16 +1,28 @@
 .stretches {
   grid-area: stretches;
-  overflow-y: auto;
+  display: grid;
+  grid-template-rows: minmax(0, 1fr) auto;
+  height: 100%;
+  min-height: 0;
   border-right: 1px solid var(--rule);
 }
 
 ul {
   display: grid;
   grid-auto-rows: minmax(3.5rem, 1fr);
-  min-height: 100%;
   margin: 0;
   padding: 0;
+  overflow-y: auto;
   list-style: none;
+}
+
+#lenders {
+  margin: 0;
+  padding: 0.3rem 0.75rem;
+  border-top: 1px solid var(--rule);
+  background: var(--paper);
+  font-size: 0.8125rem;
+  line-height: 1.2;
 }
 
 li {

@@ -1,6 +1,7 @@
 // The list of stretches, for comparing them and sending people out quickly.
 import ../office
 import ../rules/catalogue { Outfit }
+import ../rules/firm { Firm }
 import ../rules/forecast { forecast }
 import ../rules/island { Stretch }
 import ../rules/plot { Plot }
@@ -14,7 +15,18 @@ pub view StretchList() {
     <ul>
       for stretch in Stretch.all { <StretchRow plot={office.firm.plot(stretch)}/> }
     </ul>
+    // These buttons give orders for stretches that the panel isn't showing.
+    if borrowing(office.firm) is some(warning) { <p id="lenders">{warning}</p> }
   </section>
+}
+
+// Every order borrows from the same party, apart from one to help that party itself.
+fn borrowing(firm: Firm) -> Text? {
+  lenders = Stretch.all.filter_map(stretch => firm.lender(stretch))
+  largest = try lenders.max_by(lender => lenders.count(other => other == lender))
+  warning = "Nobody is idle, so these borrow from {largest.title}."
+  next = firm.lender(largest) else return warning
+  "{warning} Help there borrows from {next.title}."
 }
 
 view StretchRow(plot: Plot) {

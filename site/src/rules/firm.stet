@@ -101,7 +101,25 @@ pub fn Firm.steps_a_minute(self) -> Int {
   @plots.sum(plot => plot.party().size) * @outfit.kit.pace
 }
 
-pub type Obstacle = being_surveyed | no_such_rod | already_measured | nobody_idle
+// The stretch that an order for this one would borrow a helper from, if it has to and can.
+pub fn Firm.lender(self, stretch: Stretch) -> Stretch? {
+  if not @idle_surveyors().is_empty() { return none }
+  others = Stretch.all.filter(other => other != stretch and @plot(other).has_helper())
+  others.max_by(other => @plot(other).party().size)
+}
+
+// Who would go, if an order for this stretch began, carried on or helped a survey.
+pub fn Firm.next_to_go(self, stretch: Stretch) -> Surveyor? {
+  if @lender(stretch) is some(lender) { return @plot(lender).party().last() }
+  @idle_surveyors().first()
+}
+
+// Sees that whoever is next to go is idle.
+fn Firm.borrow_for(edit self, stretch: Stretch) {
+  if @lender(stretch) is some(lender) { @release_helper(lender) }
+}
+
+pub type Obstacle = being_surveyed | no_such_rod | already_measured | nobody_to_spare
 
 // What stops this survey from being ordered, if anything does.
 pub fn Firm.obstacle(self, stretch: Stretch, rod: Rod) -> Obstacle? {
@@ -116,7 +134,7 @@ pub fn Firm.obstacle(self, stretch: Stretch, rod: Rod) -> Obstacle? {
   if not plot.party().is_empty() { return :being_surveyed }
   if not @outfit.has_rod(rod) { return :no_such_rod }
   if plot.account.has_used(rod) { return :already_measured }
-  if @idle_surveyors().is_empty() { return :nobody_idle }
+  if @next_to_go(stretch) is none { return :nobody_to_spare }
   none
 }
 
@@ -128,7 +146,7 @@ spec fn differs_only_at(was: Firm, now: Firm, stretch: Stretch) -> Bool {
     and every i in 0..stretch_count { i == Int(stretch) or identical(now.plots[i], was.plots[i]) }
 }
 
-// Sends out the first idle surveyor, unless there's an obstacle.
+// Sends out a leader, unless there's an obstacle.
 pub fn Firm.send(edit self, stretch: Stretch, rod: Rod) -> Bool {
   claim result == (old @obstacle(stretch, rod) is none)
   claim if not result { identical(self, old self) }
@@ -151,12 +169,14 @@ pub fn Firm.send(edit self, stretch: Stretch, rod: Rod) -> Bool {
   }
 
   if @obstacle(stretch, rod) is not none { return false }
-  @plots[Int(stretch)].begin(rod, @idle_surveyors()[0])
+  leader = @next_to_go(stretch) else return false
+  @borrow_for(stretch)
+  @plots[Int(stretch)].begin(rod, leader)
   true
 }
 
 pub fn Firm.can_help(self, stretch: Stretch) -> Bool {
-  not @plot(stretch).party().is_empty() and not @idle_surveyors().is_empty()
+  not @plot(stretch).party().is_empty() and @next_to_go(stretch) is not none
 }
 
 // Brings someone to a survey that's under way.
@@ -165,7 +185,9 @@ pub fn Firm.add_helper(edit self, stretch: Stretch) -> Bool {
   claim if not result { identical(self, old self) }
 
   if not @can_help(stretch) { return false }
-  @plots[Int(stretch)].join(@idle_surveyors()[0])
+  helper = @next_to_go(stretch) else return false
+  @borrow_for(stretch)
+  @plots[Int(stretch)].join(helper)
   true
 }
 

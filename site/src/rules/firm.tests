@@ -23,7 +23,7 @@ test "an order that makes no sense is refused" {
   expect firm.obstacle(:teeth, :league) == Obstacle.already_measured
   expect firm.send(:teeth, :mile)
   expect firm.obstacle(:teeth, :mile) == Obstacle.being_surveyed
-  expect firm.obstacle(:loch, :mile) == Obstacle.nobody_idle
+  expect firm.obstacle(:loch, :mile) == Obstacle.nobody_to_spare
   _ = firm.work(60_000)
   expect firm.obstacle(:teeth, :mile) == Obstacle.already_measured
 }
@@ -84,6 +84,17 @@ test "only a survey under way can be helped, and its leader can't be released" {
   expect firm.add_helper(:teeth) and firm.plot(:teeth).party() == [:pym, :anning]
   firm.recall(:teeth)
   expect not firm.add_helper(:teeth) and firm.idle_surveyors().size == 5
+}
+
+test "an order that's refused borrows nobody" {
+  var firm = firm_of_five
+  expect firm.send(:teeth, :half_furlong)
+  while firm.add_helper(:teeth) {}
+  before = copy firm
+  expect firm.plot(:teeth).party().size == 5 and firm.lender(:loch) == Stretch.teeth
+  expect not firm.send(:loch, :mile) and not firm.send(:loch, :foot)
+  expect not firm.send(:teeth, :half_furlong) and not firm.add_helper(:loch)
+  expect firm == before
 }
 
 type Order =
