@@ -2,7 +2,7 @@ import json
 import test_tabs { BrowserTab, becomes_true, css, wait }
 import ./attention { Attention }
 import ./helpers { figure, open_game, test_start }
-import ./rules/firms { firm_with }
+import ./rules/firms { firm_with, firm_with_four_left }
 
 with test_tabs
 
@@ -37,6 +37,16 @@ test "a clerk keeps everyone busy while the page is closed" {
   expect becomes_true(10s, () => not tab.is_visible(css(".catching-up")))
   expect figure(tab, "#coast") == "234.09 mi" and figure(tab, "#idle") == "7 of 7"
   expect tab.has_text(css(".toast"), "10 surveys brought in £2,343 6s")
+}
+
+test "a clerk makes up parties while the page is closed" {
+  set_time_limit(120s)
+  tab = open_game(saved: Game { firm: firm_with_four_left(), clock: test_start - 900_000 })
+  expect becomes_true(10s, () => not tab.is_visible(css(".catching-up")))
+  for row in ["teeth", "wreckers"] { expect tab.has_text(css("#row-{row} small"), " + 3, step") }
+  expect figure(tab, "#row-stair small") == "Called off, step 0"
+  expect figure(tab, "#ware-clerk p")
+    == "Sends idle hands to the steepest graphs, then to the smallest parties."
 }
 
 test "the clerk can be stood down, and that's remembered" {

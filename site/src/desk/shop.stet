@@ -96,7 +96,7 @@ fn rod_benefit(firm: Firm, rod: Rod) -> Text {
 
 view ClerkSwitch() {
   <strong>"Chief clerk"</strong>
-  <p>"Sends idle hands to the steepest graphs."</p>
+  <p>"Sends idle hands to the steepest graphs, then to the smallest parties."</p>
   <label>
     <input
       type="checkbox"

@@ -16,9 +16,15 @@ pub spec fn only_begins_surveys(was: Firm, now: Firm) -> Bool {
     }
 }
 
+// Finds work for everyone who's idle: a new survey if there's one to begin, or else a party to join.
+pub fn assign_idle(edit firm: Firm) {
+  begin_surveys(edit firm)
+  add_helpers(edit firm)
+}
+
 // Sends everyone who's idle to the best stretch that the shortest rod hasn't measured. A survey
 // that was called off is left alone, since the player meant that, and its pegs may be worth hours.
-pub fn assign_idle(edit firm: Firm) {
+fn begin_surveys(edit firm: Firm) {
   claim only_begins_surveys(old firm, firm)
 
   // He leaves nobody idle while there's a stretch to send them to.
@@ -53,4 +59,16 @@ fn best_stretch(firm: Firm, rod: Rod) -> Stretch? {
 fn pay_per_hundred_steps(plot: Plot, rod: Rod) -> Int {
   guess = forecast(plot.account, rod) else return Int.max_value()
   100 * guess.pay / (guess.steps + 1)
+}
+
+fn add_helpers(edit firm: Firm) {
+  for _ in 0..firm.idle_surveyors().size {
+    stretch = smallest_party(firm) else return
+    _ = firm.add_helper(stretch)
+  }
+}
+
+fn smallest_party(firm: Firm) -> Stretch? {
+  under_way = Stretch.all.filter(it => not firm.plot(it).party().is_empty())
+  under_way.min_by(it => firm.plot(it).party().size)
 }

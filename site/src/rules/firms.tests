@@ -24,3 +24,15 @@ pub fn firm_with(rod: Rod) -> Firm {
 
   firm
 }
+
+// Eight are idle. Three crags and cliffs are left for the fathom rod, and a fourth was recalled.
+pub fn firm_with_four_left() -> Firm {
+  var firm = firm_with(:fathom)
+  for stretch in [Stretch.loch, :marbles, :strand, :saltings, :sands, :rattle] {
+    complete(edit firm, stretch, :fathom)
+  }
+
+  if not firm.send(:stair, :fathom) { panic("nobody was sent") }
+  firm.recall(:stair)
+  firm
+}

@@ -1,4 +1,4 @@
-import ./firms { complete, firm_with }
+import ./firms { complete, firm_with, firm_with_four_left }
 import ./island { Stretch }
 
 const with_clerk = firm_with(:furlong)
@@ -62,4 +62,50 @@ test "the clerk sends someone to a stretch with no graph before the steepest" {
   var game = Game { firm }
   _ = game.run_until(1000)
   expect manned(game) == [:sands]
+}
+
+fn party_sizes(game: Game) -> List<Int> {
+  [Stretch.teeth, :gannet, :wreckers, :stair].map(it => game.firm.plot(it).party().size)
+}
+
+test "with nothing left to begin, the clerk adds idle hands to the smallest parties" {
+  set_time_limit(120s)
+  var game = Game { firm: firm_with_four_left() }, away = copy game
+  _ = game.run_until(999)
+  expect party_sizes(game) == [0, 0, 0, 0]
+  _ = game.run_until(1000)
+  expect party_sizes(game) == [3, 3, 2, 0]
+
+  // Gannet Cliffs have 29,238 steps and a gap, which take three people 812.2 seconds.
+  expect game.run_until(813_999).size == 1 and party_sizes(game) == [3, 0, 2, 0]
+  _ = game.run_until(814_000)
+  expect party_sizes(game) == [4, 0, 4, 0]
+  _ = away.run_until(814_000)
+  expect away == game
+}
+
+test "the clerk helps a survey with an older rod, and borrows nobody to begin one" {
+  var firm = firm_with(:half_furlong)
+  while firm.outfit.rod != :chain {
+    for stretch in Stretch.all {
+      if stretch != :teeth { complete(edit firm, stretch, firm.outfit.rod) }
+    }
+
+    expect firm.buy(:rod)
+  }
+
+  is_rest_done = each(false, true)
+  if is_rest_done {
+    for stretch in Stretch.all[1..] { complete(edit firm, stretch, :chain) }
+  }
+
+  expect firm.send(:teeth, :bolt)
+  if not is_rest_done {
+    while firm.add_helper(:teeth) {}
+  }
+
+  var game = Game { firm }
+  _ = game.run_until(3000)
+  expect manned(game) == [:teeth]
+  expect game.firm.plot(:teeth).party() == [:pym, :anning, :okoro, :fry, :lal]
 }
