@@ -77,7 +77,7 @@ fn benefit(firm: Firm, ware: Ware) -> Text {
   better = firm.outfit.improved(ware) else return ""
   match ware {
     :rod => rod_benefit(firm, better.rod)
-    :surveyor => "Survey {Int(better.surveyor) + 1} stretches at once."
+    :surveyor => "Leads a survey, or helps one go faster."
     :kit => "{better.kit.pace.with_commas()} steps a minute, up from {firm.outfit.kit.pace.with_commas()}."
     :clerk => "Assigns idle hands while you're away."
   }

@@ -1,7 +1,7 @@
 import json
 import test_tabs { BrowserTab, wait }
 import ../helpers { figure, open_game, test_start }
-import ../rules/firms { survey_all }
+import ../rules/firms { complete, firm_with, survey_all }
 import ../rules/game { Game }
 
 with test_tabs
@@ -102,6 +102,10 @@ const surveyor_prices = [
   ("Lt von Koch", 400),
   ("Widow Tallow", 500),
   ("Young Benoît", 700),
+  ("Mr Peano", 400),
+  ("Miss Julia", 500),
+  ("Dr Cantor", 600),
+  ("Old Mercator", 700),
 ]
 
 const kit_prices = [
@@ -125,8 +129,11 @@ test "everything in the shop is described truly, and costs what its button says"
     buy_as_marked(tab, edit firm, :rod, title, pounds)
   }
 
+  // The last four surveyors are paid for by the foot rod's own work.
+  complete(edit firm, :teeth, :foot)
+  tab.store(:local, "game", json.encode(Game { firm, clock: test_start }))
   for i, (title, pounds) in surveyor_prices {
-    expect figure(tab, "#ware-surveyor p") == "Survey {i + 2} stretches at once."
+    expect figure(tab, "#ware-surveyor p") == "Leads a survey, or helps one go faster."
     buy_as_marked(tab, edit firm, :surveyor, title, pounds)
     expect figure(tab, "#idle") == "{i + 2} of {i + 2}"
   }
@@ -138,6 +145,14 @@ test "everything in the shop is described truly, and costs what its button says"
 
   buy_as_marked(tab, edit firm, :clerk, "Chief clerk", 300)
   expect figure(tab, ".shop button") == ""
+  expect figure(tab, "#ware-surveyor p") == "Every surveyor in the kingdom works for you."
   tab.click("Field book")
-  expect figure(tab, "#book-total").ends_with("and spent £19,490.")
+  expect figure(tab, "#book-total").ends_with("and spent £21,690.")
+}
+
+test "the ninth surveyor waits for the foot rod" {
+  set_time_limit(120s)
+  tab = open_game(saved: Game { firm: firm_with(:yard), clock: test_start })
+  expect figure(tab, "#idle") == "8 of 8" and figure(tab, "#ware-surveyor strong") == "Mr Peano"
+  expect figure(tab, "#ware-surveyor small") == "Needs the foot rod"
 }

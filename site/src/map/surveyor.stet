@@ -19,6 +19,10 @@ table coat(who: Surveyor) -> Str {
   :koch   => "#2f7f86"
   :tallow => "#2b2b33"
   :benoit => "#b8436f"
+  :peano => "#e0b92e"
+  :julia => "#7fb03f"
+  :cantor => "#5f9fdc"
+  :mercator => "#8a5a33"
 }
 
 table skin(who: Surveyor) -> Str {

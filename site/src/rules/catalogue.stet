@@ -18,6 +18,10 @@ pub table Surveyor | title: Str     | pounds: Size | needs: Rod {
   koch             | "Lt von Koch"  | 400          | :bolt
   tallow           | "Widow Tallow" | 500          | :perch
   benoit           | "Young Benoît" | 700          | :fathom
+  peano            | "Mr Peano"     | 400          | :foot
+  julia            | "Miss Julia"   | 500          | :foot
+  cantor           | "Dr Cantor"    | 600          | :foot
+  mercator         | "Old Mercator" | 700          | :foot
 }
 
 pub Surveyor is Json

@@ -1,5 +1,5 @@
-import ./firms { firm_with, survey_all }
-import ./survey { measure }
+import ./firms { firm_of_twelve, firm_with, survey_all }
+import ./survey { Report, measure }
 
 test "a new firm has one surveyor, a mile rod and no money" {
   firm = Firm()
@@ -44,7 +44,7 @@ test "a thing is sold only for its price, and only with the rod that it needs" {
 test "a firm that buys everything on sale can still afford each next rod" {
   set_time_limit(120s)
   var firm = Firm()
-  while firm.outfit.rod != :foot {
+  loop {
     survey_all(edit firm)
     for ware in Ware.all {
       if ware == :rod { continue }
@@ -53,6 +53,7 @@ test "a firm that buys everything on sale can still afford each next rod" {
       }
     }
 
+    if firm.outfit.rod == :foot { break }
     expect firm.buy(:rod)
   }
 
@@ -95,6 +96,17 @@ test "an order that's refused borrows nobody" {
   expect not firm.send(:loch, :mile) and not firm.send(:loch, :foot)
   expect not firm.send(:teeth, :half_furlong) and not firm.add_helper(:loch)
   expect firm == before
+}
+
+test "all twelve walk Wreckers' Bight with the foot rod in 17 minutes and 32 seconds" {
+  set_time_limit(120s)
+  var firm = firm_of_twelve()
+  expect firm.send(:wreckers, :foot)
+  while firm.add_helper(:wreckers) {}
+  expect firm.party_pace(:wreckers) == 12 * 3600 and firm.work(1_051_900).is_empty()
+  [payment] = firm.work(100) else panic("it wasn't paid once")
+  expect payment.entry.report == Report { rod: :foot, steps: 757_423, gap: 8 }
+  expect firm.idle_surveyors().size == 12
 }
 
 type Order =

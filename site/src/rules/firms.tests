@@ -13,13 +13,15 @@ pub fn survey_all(edit firm: Firm) {
   for stretch in Stretch.all { complete(edit firm, stretch, firm.outfit.rod) }
 }
 
-// A firm that has just bought this rod, having used all the others and bought all else on sale.
+// A firm that has just bought this rod, having used all the others and bought all else on sale,
+// apart from the surveyors who need the foot rod.
 pub fn firm_with(rod: Rod) -> Firm {
   var firm = Firm()
   while firm.outfit.rod != rod {
     survey_all(edit firm)
     if not firm.buy(:rod) { panic("the next rod is too dear") }
-    while firm.buy(:clerk) or firm.buy(:surveyor) or firm.buy(:kit) {}
+    may_hire = firm.outfit.rod != :foot
+    while firm.buy(:clerk) or (may_hire and firm.buy(:surveyor)) or firm.buy(:kit) {}
   }
 
   firm
@@ -34,5 +36,13 @@ pub fn firm_with_four_left() -> Firm {
 
   if not firm.send(:stair, :fathom) { panic("nobody was sent") }
   firm.recall(:stair)
+  firm
+}
+
+// A firm that has bought everything, with what the foot rod found on The Teeth.
+pub fn firm_of_twelve() -> Firm {
+  var firm = firm_with(:foot)
+  complete(edit firm, :teeth, :foot)
+  while firm.buy(:surveyor) {}
   firm
 }
