@@ -1,4 +1,4 @@
-// Paints a surveyor at work.
+// Paints a party at work.
 import browser
 import math { pi, tau }
 import ../rules/catalogue { Surveyor }
@@ -11,17 +11,17 @@ import ./stride { Stride }
 import ./surveys
 
 table coat(who: Surveyor) -> Str {
-  :pym    => "#b3301f"
-  :anning => "#2c6238"
-  :okoro  => "#1d4f8a"
-  :fry    => "#6a3d7d"
-  :lal    => "#d9822b"
-  :koch   => "#2f7f86"
-  :tallow => "#2b2b33"
-  :benoit => "#b8436f"
-  :peano => "#e0b92e"
-  :julia => "#7fb03f"
-  :cantor => "#5f9fdc"
+  :pym      => "#b3301f"
+  :anning   => "#2c6238"
+  :okoro    => "#1d4f8a"
+  :fry      => "#6a3d7d"
+  :lal      => "#d9822b"
+  :koch     => "#2f7f86"
+  :tallow   => "#2b2b33"
+  :benoit   => "#b8436f"
+  :peano    => "#e0b92e"
+  :julia    => "#7fb03f"
+  :cantor   => "#5f9fdc"
   :mercator => "#8a5a33"
 }
 
@@ -31,8 +31,14 @@ table skin(who: Surveyor) -> Str {
   else   => "#f0c9a0"
 }
 
+// Where a member's feet are, in pixels from the leader's. They walk in ranks of four, with room
+// enough that nobody hides anybody.
+pub fn place(member: Int) -> Point {
+  Point { x: [0.0, -19.0, 19.0, -38.0][member % 4], y: 31.0 * F64(member / 4) }
+}
+
 pub fn paint(pen: Pen, camera: Camera, stretch: Stretch, job: Job) {
-  who = job.party.first() else return
+  if job.party.is_empty() { return }
   stride = Stride(stretch, job)
   if stride.is_final_gap {
     surveys.paint_gap(pen, camera, stride.from, stride.position(), ink.red)
@@ -40,8 +46,10 @@ pub fn paint(pen: Pen, camera: Camera, stretch: Stretch, job: Job) {
     paint_rod(pen, camera.to_screen(stride.from), camera.to_screen(stride.to), stride.share)
   }
 
-  feet = camera.to_screen(stride.position())
-  if camera.shows(feet, margin: 40.0) { paint_person(pen, feet, who, stride.share) }
+  for member, who in job.party {
+    feet = camera.to_screen(stride.position()).plus(place(member))
+    if camera.shows(feet, margin: 40.0) { paint_person(pen, feet, who, stride.share) }
+  }
 }
 
 // The rod swings in from the sea, about the last peg, until its far end meets the shore.
