@@ -53,6 +53,16 @@ pub fn Camera.drag(edit self, shift: Point, about: Point, growth: F64) {
   @center = Point { x: center.x.clamp(-roaming, roaming), y: center.y.clamp(-roaming, roaming) }
 }
 
+// Slides the map just far enough that `pixel` comes to be `margin` pixels inside its edges.
+pub fn Camera.bring_in(edit self, pixel: Point, margin: F64) {
+  inside = Point {
+    x: max(margin, min(pixel.x, @width - margin)),
+    y: max(margin, min(pixel.y, @height - margin)),
+  }
+
+  @center = @center.plus(pixel.minus(inside).times(1.0 / @scale))
+}
+
 pub fn Camera.jump(edit self, shot: Shot) {
   @center = shot.center
   @scale = shot.scale

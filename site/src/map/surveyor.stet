@@ -37,6 +37,9 @@ pub fn place(member: Int) -> Point {
   Point { x: [0.0, -19.0, 19.0, -38.0][member % 4], y: 31.0 * F64(member / 4) }
 }
 
+// The middle of a member's figure, likewise.
+pub fn chest(member: Int) -> Point { place(member).minus(Point { x: 0.0, y: 11.0 }) }
+
 pub fn paint(pen: Pen, camera: Camera, stretch: Stretch, job: Job) {
   if job.party.is_empty() { return }
   stride = Stride(stretch, job)

@@ -1,6 +1,6 @@
 import test_tabs { BrowserTab, TestColor, css, wait }
 import ../helpers { open_game, test_start }
-import ../rules/firms { firm_with }
+import ../rules/firms { firm_of_twelve, firm_with }
 import ../rules/game { Game }
 
 with test_tabs
@@ -8,8 +8,8 @@ with test_tabs
 // Whose coat is in each place, if the leader is in the middle of the chart.
 fn coats_seen(tab: BrowserTab) -> List<Surveyor> {
   box = tab.bounding_box(css("canvas"))
-  chest = Point { x: box.width / 2.0, y: box.height / 2.0 - 11.0 }
-  pixels = List.filled_by(Surveyor.all.size, member => chest.plus(place(member)))
+  middle = Point { x: box.width / 2.0, y: box.height / 2.0 }
+  pixels = List.filled_by(Surveyor.all.size, member => middle.plus(chest(member)))
   pixels.filter_map(pixel => wearer(tab.color_at(css("canvas"), pixel.x, pixel.y)))
 }
 
@@ -45,4 +45,30 @@ test "no two of the whole staff overlap, or wear the same coat" {
       expect (apart.x.abs() > 17.0 or apart.y.abs() > 30.0) and coat(one) != coat(other)
     }
   }
+}
+
+// A coat is wider and taller than the gaps between these pixels.
+fn coats_anywhere(tab: BrowserTab) -> Set<Surveyor> {
+  box = tab.bounding_box(css("canvas"))
+  var seen = Set<Surveyor>()
+  for x in 60..box.width.to_int_clamped() - 60 by 6 {
+    for y in 60..box.height.to_int_clamped() - 60 by 8 {
+      if wearer(tab.color_at(css("canvas"), F64(x), F64(y))) is some(who) { _ = seen.add(who) }
+    }
+  }
+
+  seen
+}
+
+test "all twelve show on a phone, as the camera glides after them along a beach" {
+  set_time_limit(180s)
+  var firm = firm_of_twelve()
+  expect firm.send(:strand, :foot)
+  while firm.add_helper(:strand) {}
+  tab = open_game(saved: Game { firm, clock: test_start })
+  tab.set_reduced_motion(false)
+  tab.resize(360, 740)
+  tab.click("Long Strand")
+  wait(6s)
+  expect coats_anywhere(tab).size == 12
 }
