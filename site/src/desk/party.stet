@@ -26,19 +26,17 @@ pub view Party(plot: Plot) {
       "Release a helper"
     </button>
   </div>
-  <p id="party" role="status">"{@names}, at {@pace.with_commas()} steps a minute."</p>
   if office.firm.can_help(@stretch) {
     <Borrowing stretch={@stretch}/>
   } else {
     <p class="hint">"Nobody is idle, and no other party has a helper to spare."</p>
   }
+  <p id="party" role="status">"{@names}, at {@pace.with_commas()} steps a minute."</p>
 }
 
 // Says who an order for this stretch would take off other work, if anyone.
 pub view Borrowing(stretch: Stretch) {
   if office.firm.lender(stretch) is some(lender) and office.firm.next_to_go(stretch) is some(who) {
-    <p class="hint" id="borrowing">
-      "Nobody is idle, so {lender.title} will lose a helper, {who.title}."
-    </p>
+    <p id="borrowing">"Nobody is idle, so {lender.title} will lose a helper, {who.title}."</p>
   }
 }

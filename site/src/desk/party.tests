@@ -1,7 +1,7 @@
-import test_tabs { BrowserTab, css, wait }
+import test_tabs { BrowserTab, css, role, wait }
 import ../helpers { figure, open_game, test_start }
 import ../rules/firm { Firm }
-import ../rules/firms { complete, firm_with }
+import ../rules/firms { complete, firm_of_twelve, firm_with }
 import ../rules/game { Game }
 
 with test_tabs
@@ -177,4 +177,45 @@ test "Carry on borrows too, and a rod that's been used gives no warning of it" {
   tab.type("Rod", "half-furlong rod")
   tab.click("Carry on")
   expect figure(tab, "#party") == "Mrs Lal, at 120 steps a minute."
+}
+
+test "a party can be made up and let go by keyboard" {
+  tab = open_off_duty(firm_with(:furlong))
+  tab.focus("Send to The Teeth")
+  for _ in 0..2 { tab.press("enter") }
+  expect figure(tab, "#row-teeth small") == "Mr Pym + 1, step 0"
+  tab.focus("Recall")
+  tab.press("tab")
+  for _ in 0..3 { tab.press("enter") }
+  expect figure(tab, "#row-teeth small") == "Mr Pym + 3, step 0"
+
+  // Tab goes on from a button that has just been disabled.
+  tab.press("tab")
+  for _ in 0..4 { tab.press("space") }
+  expect figure(tab, "#row-teeth small") == "Mr Pym, step 0"
+  tab.press("shift+tab")
+  expect tab.is_focused("Add a helper")
+}
+
+test "the longest name at the head of twelve fits the list and the panel, on a phone too" {
+  set_time_limit(120s)
+  var firm = firm_of_twelve()
+  expect firm.send(:loch, :foot)
+  for _ in 0..5 { expect firm.add_helper(:loch) }
+  expect firm.send(:wreckers, :foot)
+  firm.recall(:loch)
+  while firm.add_helper(:wreckers) {}
+  _ = firm.work(180_000)
+  tab = open_off_duty(firm)
+  expect figure(tab, "#row-wreckers small") == "Widow Tallow + 11, step 129,780"
+  expect not tab.overflows_horizontally(css("#row-wreckers .about"))
+  tab.resize(360, 740)
+  tab.click("Wreckers' Bight")
+  expect not tab.overflows_horizontally(css("#row-wreckers .about"))
+  warning = tab.bounding_box(css("#lenders"))
+  expect warning.y + warning.height <= 740.5
+  tab.click(role(:tab, "Wreckers' Bight"))
+  expect not tab.overflows_horizontally(css(".panel"))
+  tab.click("Release a helper")
+  expect figure(tab, "#idle") == "1 of 12" and not tab.overflows_horizontally(css("html"))
 }

@@ -17,6 +17,8 @@ ul {
 }
 
 #lenders {
+  min-height: 2.7rem;
+  align-content: center;
   margin: 0;
   padding: 0.3rem 0.75rem;
   border-top: 1px solid var(--rule);
@@ -65,7 +67,7 @@ li.selected { background: var(--paper); box-shadow: inset 4px 0 var(--red) }
 }
 
 .send:enabled { border-color: var(--navy); background: var(--navy); color: var(--vellum) }
-.send.help:enabled { background: none; color: var(--navy) }
+.send.help:enabled { box-shadow: inset 0 0 0 1px var(--navy); background: none; color: var(--navy) }
 .send.spent { opacity: 0.15 }
 
 .windfall {
