@@ -4,7 +4,8 @@ import ./account { Entry }
 import ./catalogue { Outfit, Surveyor, Ware }
 import ./island { Stretch, stretch_count }
 import ./money { pound }
-import ./plot { Plot, is_begun, is_regrouped, is_worked }
+import ./ordering { filter_keeps_order, is_rising }
+import ./plot { Plot, has_walked, is_begun, is_regrouped, is_released }
 import ./rods { Rod }
 
 part proofs/firm
@@ -77,6 +78,9 @@ pub fn Firm.plot(self, stretch: Stretch) -> read Plot {
 // The length of the whole coast, in inches, by each stretch's record.
 pub fn Firm.coast(self) -> Int { @plots.sum(plot => plot.account.record) }
 
+// How many surveyors have been hired.
+pub spec fn Firm.staff(self) -> Int { Int(@outfit.surveyor) + 1 }
+
 pub spec fn Firm.is_idle(self, who: Surveyor) -> Bool {
   Int(who) <= Int(@outfit.surveyor) and every plot in @plots { not plot.party().has(who) }
 }
@@ -84,7 +88,14 @@ pub spec fn Firm.is_idle(self, who: Surveyor) -> Bool {
 pub fn Firm.idle_surveyors(self) -> List<Surveyor> {
   claim every who: Surveyor { result.has(who) == @is_idle(who) }
   claim result.size == Surveyor.all.count(who => @is_idle(who))
+  claim is_rising(result, who => Int(who))
+  claim result.is_empty() or @is_idle(result[0])
 
+  proof filter_keeps_order(
+    Surveyor.all,
+    who => @outfit.employs(who) and @plots.all(plot => not plot.party().has(who)),
+    who => Int(who),
+  )
   Surveyor.all.filter(who => @outfit.employs(who) and @plots.all(plot => not plot.party().has(who)))
 }
 
@@ -95,27 +106,67 @@ pub fn Firm.party_pace(self, stretch: Stretch) -> Int {
 
 // How fast everyone who's out is working, all together.
 pub fn Firm.steps_a_minute(self) -> Int {
-  claim 0 <= result <= stretch_count * @outfit.kit.pace
+  claim 0 <= result <= @staff() * @outfit.kit.pace by { nobody_counts_twice(self) }
   claim (result == 0) == every plot in @plots { plot.party().is_empty() }
 
   @plots.sum(plot => plot.party().size) * @outfit.kit.pace
 }
 
+// Someone is idle, or is helping on another stretch.
+spec fn Firm.has_spare(self, stretch: Stretch) -> Bool {
+  (any who: Surveyor { @is_idle(who) })
+    or any other: Stretch { other != stretch and @plot(other).party().size > 1 }
+}
+
 // The stretch that an order for this one would borrow a helper from, if it has to and can.
 pub fn Firm.lender(self, stretch: Stretch) -> Stretch? {
+  claim (result is not none) == (@has_spare(stretch) and every who: Surveyor { not @is_idle(who) })
+
+  // It has the largest party elsewhere, and is the first in the list of any that are as large.
+  claim if result is some(lender) {
+    size = @plot(lender).party().size
+    lender != stretch and size > 1 and every other: Stretch {
+      other == stretch
+        or @plot(other).party().size < size
+        or (@plot(other).party().size == size and Int(other) >= Int(lender))
+    }
+  }
+
   if not @idle_surveyors().is_empty() { return none }
   others = Stretch.all.filter(other => other != stretch and @plot(other).has_helper())
+  proof filter_keeps_order(
+    Stretch.all,
+    other => other != stretch and @plot(other).has_helper(),
+    other => Int(other),
+  )
   others.max_by(other => @plot(other).party().size)
 }
 
 // Who would go, if an order for this stretch began, carried on or helped a survey.
 pub fn Firm.next_to_go(self, stretch: Stretch) -> Surveyor? {
+  claim (result is not none) == @has_spare(stretch)
+
+  // It's the helper who joined the lender last, or else the idle surveyor who was hired first.
+  claim if result is some(who) {
+    if @lender(stretch) is some(lender) {
+      @plot(lender).party().last() == who
+    } else {
+      @is_idle(who) and every other: Surveyor { Int(other) >= Int(who) or not @is_idle(other) }
+    }
+  }
+
   if @lender(stretch) is some(lender) { return @plot(lender).party().last() }
   @idle_surveyors().first()
 }
 
 // Sees that whoever is next to go is idle.
 fn Firm.borrow_for(edit self, stretch: Stretch) {
+  claim only_borrows_for(old self, self, stretch)
+  claim identical(@plots[Int(stretch)], (old @plots)[Int(stretch)])
+  claim every who: Surveyor {
+    @is_idle(who) == (old @is_idle(who) or old @next_to_go(stretch) == who)
+  }
+
   if @lender(stretch) is some(lender) { @release_helper(lender) }
 }
 
@@ -128,7 +179,7 @@ pub fn Firm.obstacle(self, stretch: Stretch, rod: Rod) -> Obstacle? {
     == (@plots[Int(stretch)].party().is_empty()
       and rod.inches >= @outfit.rod.inches
       and not @plots[Int(stretch)].account.has_used(rod)
-      and any who: Surveyor { @is_idle(who) })
+      and @has_spare(stretch))
 
   plot = @plot(stretch)
   if not plot.party().is_empty() { return :being_surveyed }
@@ -146,26 +197,51 @@ spec fn differs_only_at(was: Firm, now: Firm, stretch: Stretch) -> Bool {
     and every i in 0..stretch_count { i == Int(stretch) or identical(now.plots[i], was.plots[i]) }
 }
 
+// Away from this stretch, nothing has changed but that the lender, if there is one, has lost a
+// helper.
+spec fn only_borrows_for(was: Firm, now: Firm, stretch: Stretch) -> Bool {
+  now.outfit == was.outfit
+    and now.purse == was.purse
+    and now.spent == was.spent
+    and every i in 0..stretch_count {
+      if was.lender(stretch) is some(lender) and Int(lender) == i {
+        is_released(was.plots[i], now.plots[i])
+      } else {
+        i == Int(stretch) or identical(now.plots[i], was.plots[i])
+      }
+    }
+}
+
+// Whoever was next to go has joined the end of this stretch's party, and nobody else has moved.
+spec fn has_brought_one(was: Firm, now: Firm, stretch: Stretch) -> Bool {
+  who = was.next_to_go(stretch) else return false
+  now.plot(stretch).party() == was.plot(stretch).party() + [who]
+    and only_borrows_for(was, now, stretch)
+    and every other: Surveyor { now.is_idle(other) == (was.is_idle(other) and other != who) }
+}
+
+// No survey that was under way has stopped, or has a different leader.
+spec fn keeps_leaders(was: Firm, now: Firm) -> Bool {
+  every i in 0..stretch_count {
+    if was.plots[i].party().first() is some(leader) { now.plots[i].party().first() == leader }
+  }
+}
+
 // Sends out a leader, unless there's an obstacle.
 pub fn Firm.send(edit self, stretch: Stretch, rod: Rod) -> Bool {
   claim result == (old @obstacle(stretch, rod) is none)
   claim if not result { identical(self, old self) }
   claim if result {
     is_begun((old @plots)[Int(stretch)], @plots[Int(stretch)], rod)
+      and has_brought_one(old self, self, stretch)
   }
 
-  claim differs_only_at(old self, self, stretch)
+  claim keeps_leaders(old self, self)
   claim @purse == old @purse and @coast() == old @coast()
-
-  // It takes one surveyor, who was the first of those idle.
   claim if result {
-    every who: Surveyor {
-      @is_idle(who) == (old @is_idle(who) and who != old @idle_surveyors()[0])
-    }
-  }
-
-  claim if result { @idle_surveyors().size == old @idle_surveyors().size - 1 } by {
-    one_fewer_idle(old self, self, old @idle_surveyors()[0])
+    @idle_surveyors().size == max(0, old @idle_surveyors().size - 1)
+  } by {
+    one_fewer_idle(old self, self, old @next_to_go(stretch) else :pym)
   }
 
   if @obstacle(stretch, rod) is not none { return false }
@@ -176,6 +252,8 @@ pub fn Firm.send(edit self, stretch: Stretch, rod: Rod) -> Bool {
 }
 
 pub fn Firm.can_help(self, stretch: Stretch) -> Bool {
+  claim result == (@plot(stretch).party().size > 0 and @has_spare(stretch))
+
   not @plot(stretch).party().is_empty() and @next_to_go(stretch) is not none
 }
 
@@ -183,6 +261,17 @@ pub fn Firm.can_help(self, stretch: Stretch) -> Bool {
 pub fn Firm.add_helper(edit self, stretch: Stretch) -> Bool {
   claim result == old @can_help(stretch)
   claim if not result { identical(self, old self) }
+  claim if result {
+    is_regrouped((old @plots)[Int(stretch)], @plots[Int(stretch)], @plot(stretch).party())
+      and has_brought_one(old self, self, stretch)
+  }
+
+  claim keeps_leaders(old self, self)
+  claim if result {
+    @idle_surveyors().size == max(0, old @idle_surveyors().size - 1)
+  } by {
+    one_fewer_idle(old self, self, old @next_to_go(stretch) else :pym)
+  }
 
   if not @can_help(stretch) { return false }
   helper = @next_to_go(stretch) else return false
@@ -195,12 +284,12 @@ pub fn Firm.add_helper(edit self, stretch: Stretch) -> Bool {
 pub fn Firm.release_helper(edit self, stretch: Stretch) {
   spec was = (old @plots)[Int(stretch)]
   claim if was.party().size > 1 {
-    is_regrouped(was, @plots[Int(stretch)], was.party()[..was.party().size - 1])
+    is_released(was, @plots[Int(stretch)])
   } else {
     identical(self, old self)
   }
 
-  claim differs_only_at(old self, self, stretch)
+  claim differs_only_at(old self, self, stretch) and keeps_leaders(old self, self)
 
   if @plot(stretch).has_helper() { @plots[Int(stretch)].release() }
 }
@@ -261,7 +350,7 @@ pub fn Firm.work(edit self, milliseconds: u32) -> List<Payment> {
 
   // Everyone who's out works for all of that time, at the firm's pace.
   claim every i in 0..stretch_count {
-    is_worked((old @plots)[i], @plots[i], milliseconds * @outfit.kit.pace)
+    has_walked((old @plots)[i], @plots[i], milliseconds * @outfit.kit.pace)
   }
 
   var payments = List<Payment>()
@@ -274,7 +363,7 @@ pub fn Firm.work(edit self, milliseconds: u32) -> List<Payment> {
     }
 
     invariant every i in 0..at {
-      is_worked((old @plots)[i], @plots[i], milliseconds * @outfit.kit.pace)
+      has_walked((old @plots)[i], @plots[i], milliseconds * @outfit.kit.pace)
     }
 
     invariant every i in at..stretch_count { identical(@plots[i], (old @plots)[i]) }
@@ -291,7 +380,11 @@ fn Firm.work_on(edit self, stretch: Stretch, milliseconds: u32) -> Entry? {
   claim @purse - old @purse == (result?.pay else 0)
   claim @outfit == old @outfit and @spent == old @spent
   claim every i in 0..stretch_count { i == Int(stretch) or identical(@plots[i], (old @plots)[i]) }
-  claim is_worked((old @plots)[Int(stretch)], @plots[Int(stretch)], milliseconds * @outfit.kit.pace)
+  claim has_walked(
+    (old @plots)[Int(stretch)],
+    @plots[Int(stretch)],
+    milliseconds * @outfit.kit.pace,
+  )
   claim @plots[Int(stretch)].account.entries
     == (old @plots)[Int(stretch)].account.entries
       + (if result is some(entry) { [entry] } else { [] })

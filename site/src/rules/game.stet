@@ -2,9 +2,9 @@
 // they were given, so an hour away from the page comes to the same as an hour of watching it.
 import json { Json }
 import ./clerk
-import ./firm { Firm, Payment, entries_for }
+import ./firm { Firm, Payment, entries_for, nobody_counts_twice }
 import ./island { stretch_count }
-import ./plot { Plot, is_worked }
+import ./plot { Plot, has_walked, is_reinforced }
 
 part proofs/game
 
@@ -30,8 +30,9 @@ spec fn is_paid(was: Firm, now: Firm, payments: [Payment]) -> Bool {
     }
 }
 
-// A survey that's still unfinished has had just so long at the firm's pace, unless it had been
-// recalled and has stood still. With no clerk on duty, no other has been begun.
+// With no clerk on duty, each member of each party has had just so long at the firm's pace, and no
+// other survey has been begun. With one, a survey that's still unfinished has had all that time
+// from those who were there at first, and no more than all of it from those who've joined since.
 spec fn kept_pace(was: Game, now: Firm, milliseconds: Int) -> Bool {
   has_clerk = was.firm.outfit.has_clerk and was.is_clerk_on_duty
   effort = milliseconds * was.firm.outfit.kit.pace
@@ -43,22 +44,29 @@ spec fn kept_pace(was: Game, now: Firm, milliseconds: Int) -> Bool {
 spec fn plot_kept_pace(was: Plot, now: Plot, effort: Int, has_clerk: Bool) -> Bool {
   opaque
 
-  is_unfinished = was.job is some(job) and not now.account.has_used(job.walk.rod)
-  if is_unfinished or not has_clerk { is_worked(was, now, effort) } else { true }
+  if not has_clerk { return has_walked(was, now, effort) }
+  before = was.job else return true
+  if now.account.has_used(before.walk.rod) { return true }
+  if before.party.is_empty() { return identical(now, was) }
+  after = now.job else return false
+  after.walk.rod == before.walk.rod
+    and identical(now.account, was.account)
+    and after.party.starts_with(before.party)
+    and before.party.size * effort <= after.toil() - before.toil() <= after.party.size * effort
 }
 
-// No stretch has had more work than there was time for, even in surveys that have ended or that the
-// clerk began.
+// Neither any stretch nor all of them together have had more work than the staff had time for, even
+// in surveys that have ended or that the clerk began.
 spec fn took_time(was: Firm, now: Firm, milliseconds: Int) -> Bool {
-  every i in 0..stretch_count {
-    now.plots[i].toil() <= was.plots[i].toil() + milliseconds * was.outfit.kit.pace
-  }
+  most = was.staff() * (milliseconds * was.outfit.kit.pace)
+  now.plots.sum(plot => plot.toil()) <= was.plots.sum(plot => plot.toil()) + most
+    and every i in 0..stretch_count { now.plots[i].toil() <= was.plots[i].toil() + most }
 }
 
 // Works toward `now`. To keep the page lively it stops short after about `most_steps` steps.
 pub fn Game.run_until(edit self, now: SafeInt, most_steps: Int = Int.max_value()) -> List<Payment> {
   spec start = min(old @clock, now)
-  spec top_pace = stretch_count * old @firm.outfit.kit.pace
+  spec top_pace = old @firm.staff() * old @firm.outfit.kit.pace
   claim is_paid(old @firm, @firm, result)
   claim kept_pace(old self, @firm, @clock - start)
   claim took_time(old @firm, @firm, @clock - start)

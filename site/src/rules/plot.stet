@@ -117,7 +117,7 @@ pub spec fn is_begun(was: Plot, now: Plot, rod: Rod) -> Bool {
 
   is_from_right_place
     and job.walk.rod == rod
-    and job.party.size == 1
+    and not job.party.is_empty()
     and now.stretch == was.stretch
     and identical(now.account, was.account)
 }
@@ -129,6 +129,17 @@ pub spec fn is_regrouped(was: Plot, now: Plot, party: [Surveyor]) -> Bool {
     and now.job?.effort == was.job?.effort
     and now.stretch == was.stretch
     and identical(now.account, was.account)
+}
+
+// The helper who joined last has left, and that's all.
+pub spec fn is_released(was: Plot, now: Plot) -> Bool {
+  was.party().size > 1 and is_regrouped(was, now, was.party()[..was.party().size - 1])
+}
+
+// If anything has changed, it's that helpers have joined a survey that was under way.
+pub spec fn is_reinforced(was: Plot, now: Plot) -> Bool {
+  if was.party().is_empty() { return identical(now, was) }
+  is_regrouped(was, now, now.party()) and now.party().starts_with(was.party())
 }
 
 // Carries on from the last peg if that was made with this rod, and otherwise starts afresh.
@@ -158,7 +169,7 @@ pub fn Plot.has_helper(self) -> Bool { @party().size > 1 }
 pub fn Plot.release(edit self) {
   require @has_helper()
 
-  claim is_regrouped(old self, self, (old self).party()[..old @party().size - 1])
+  claim is_released(old self, self)
 
   if edit @job is some(job) { _ = job.party.pop() }
 }
@@ -186,6 +197,11 @@ pub spec fn is_worked(was: Plot, now: Plot, effort: Int) -> Bool {
     and now.account.old_chart == was.account.old_chart
     and entry.report.rod == before.walk.rod
     and (entry.report.steps + 1) * effort_per_step <= before.toil() + effort
+}
+
+// Likewise, where each member of the party has spent this much.
+pub spec fn has_walked(was: Plot, now: Plot, effort_each: Int) -> Bool {
+  is_worked(was, now, was.party().size * effort_each)
 }
 
 // Has the party spend so much effort between them. If that finishes the survey, it's filed and the
