@@ -91,12 +91,15 @@ pub fn Firm.idle_surveyors(self) -> List<Surveyor> {
   claim is_rising(result, who => Int(who))
   claim result.is_empty() or @is_idle(result[0])
 
-  proof filter_keeps_order(
-    Surveyor.all,
-    who => @outfit.employs(who) and @plots.all(plot => not plot.party().has(who)),
-    who => Int(who),
-  )
-  Surveyor.all.filter(who => @outfit.employs(who) and @plots.all(plot => not plot.party().has(who)))
+  proof count_same(Surveyor.all, who => @is_unassigned(who), who => @is_idle(who))
+  proof filter_keeps_order(Surveyor.all, who => @is_unassigned(who), who => Int(who))
+  Surveyor.all.filter(who => @is_unassigned(who))
+}
+
+fn Firm.is_unassigned(self, who: Surveyor) -> Bool {
+  claim result == @is_idle(who)
+
+  @outfit.employs(who) and @plots.all(plot => not plot.party().has(who))
 }
 
 // How many steps a minute the party on a stretch takes.

@@ -4,7 +4,7 @@ import json { Json }
 import ./clerk
 import ./firm { Firm, Payment, entries_for, nobody_counts_twice }
 import ./island { stretch_count }
-import ./plot { Plot, has_walked, is_reinforced }
+import ./plot { Plot, has_walked }
 
 part proofs/game
 

@@ -41,16 +41,7 @@ proof fn clerk_keeps_pace(was: Game, then: Firm, now: Firm, milliseconds: Int) {
 
   prove every i in 0..stretch_count {
     plot_kept_pace(was.firm.plots[i], now.plots[i], effort, true)
-  } by {
-    helpers_keep_pace(was.firm.plots[i], then.plots[i], now.plots[i], effort)
   }
-}
-
-proof fn helpers_keep_pace(was: Plot, then: Plot, now: Plot, effort: Int) {
-  require plot_kept_pace(was, then, effort, true), effort >= 0
-  require is_reinforced(then, now) or (then.job is none and identical(now.account, then.account))
-
-  claim plot_kept_pace(was, now, effort, true)
 }
 
 proof fn work_takes_time(was: Firm, then: Firm, now: Firm, earlier: Int, later: Int) {
