@@ -33,6 +33,7 @@ spec fn is_paid(was: Firm, now: Firm, payments: [Payment]) -> Bool {
 // With no clerk on duty, each member of each party has had just so long at the firm's pace, and no
 // other survey has been begun. With one, a survey that's still unfinished has had all that time
 // from those who were there at first, and no more than all of it from those who've joined since.
+// Either way, a recalled survey has stood still.
 spec fn kept_pace(was: Game, now: Firm, milliseconds: Int) -> Bool {
   has_clerk = was.firm.outfit.has_clerk and was.is_clerk_on_duty
   effort = milliseconds * was.firm.outfit.kit.pace
@@ -46,8 +47,8 @@ spec fn plot_kept_pace(was: Plot, now: Plot, effort: Int, has_clerk: Bool) -> Bo
 
   if not has_clerk { return has_walked(was, now, effort) }
   before = was.job else return true
-  if now.account.has_used(before.walk.rod) { return true }
   if before.party.is_empty() { return identical(now, was) }
+  if now.account.has_used(before.walk.rod) { return true }
   after = now.job else return false
   after.walk.rod == before.walk.rod
     and identical(now.account, was.account)
