@@ -19,7 +19,7 @@ It's written in Stet, whose pages are experimental. It has been tried only in Ch
 - **Buy** shorter rods, from a mile down to a foot, and more surveyors, quicker kit and a clerk.
 - **Drag, scroll or pinch** the chart, or use the arrow keys, + and −. It zooms to single rocks.
 - **Leave it.** The game is saved in the browser, and work goes on while the page is closed. The
-  first rods take seconds, and the last takes hours.
+  first rods take seconds, and the last takes the whole staff about an hour.
 
 ## Parties
 
@@ -56,19 +56,21 @@ least £260."
 | Rule | Proved | Only tested |
 |-|-|-|
 | The shore is the same at every zoom and on every visit. | Each corner of an outline is at a place that depends on neither the zoom nor the view, and the corners run in order. The stretches join up. Surveyors walk the same pieces of shore that the corners mark. | That an outline has all the corners it should, at six zooms from the widest to the closest. That the canvas shows it, which is read back with the fathom rod. That each rod finds the same length of each stretch after every change to the code. |
-| A length is the whole rod steps plus the final gap. | A report's length is its steps times its rod, plus its gap. The steps are those of one whole walk from the start, however often that was left and carried on. The gap is the distance from the last peg to the end, rounded down to an inch, and is shorter than the rod. No step goes back to an earlier piece of shore. | Finding the next peg: that it's one rod away, on a later piece, and at the first shore that the rod meets. That's tried for every step of every rod on the island. That the pegs are drawn where they are. |
+| A length is the whole rod steps plus the final gap. | A report's length is its steps times its rod, plus its gap. The steps are those of one whole walk from the start, however often that was left and carried on, and whoever joined or left. The gap is the distance from the last peg to the end, rounded down to an inch, and is shorter than the rod. No step goes back to an earlier piece of shore. | Finding the next peg: that it's one rod away, on a later piece, and at the first shore that the rod meets. That's tried for every step of every rod on the island. That the pegs are drawn where they are. |
 | A survey earns only its excess over the record. | It's paid a farthing for each inch over the record, and otherwise nothing. A record is the longest length reported, counting the old chart's. The purse plus what's been spent is just what the records have grown by. Each report has one payment, and those add up to the purse's gain. A rod is used on a stretch only once. | That the page shows those figures. |
 | A finished survey pays no less than any "at least" that was shown for it. | The sum is all that the whole steps have earned. It never falls while the survey keeps its pegs, and the pay is never less. | That the panel shows it, rounded down. |
 | No time is given for a survey that has outrun its graph. | The panel is handed the sum in place of a guess just when the whole steps come to more than the graph suggests. Until then, a guess's steps lead to where the graph puts the end. | The length that the graph suggests, and the words and times on the page. |
-| An order does what was asked, and nothing else. | Sending starts that stretch with that rod, and recalling keeps its pegs. Neither touches another stretch or the money. A purchase brings the next of that ware alone, and each rod is shorter and each kit quicker than the last. An order is refused only if the stretch is manned, the rod is used or not owned, or nobody is idle, and a purchase only if it's sold out, too dear or listed as needing a shorter rod. | That each button gives the order and the price that it names, and that none can be given while time away is being added up. |
-| The firm is honest. | It's never in debt, and it has spent just the listed prices of what it owns. Whoever is out has been hired, has a rod that the firm owns, and is in one place. | The price list itself. |
-| Work goes by the clock. | However the time is cut up, an unfinished survey gets just that time at the firm's pace, and a recalled one stands still. No stretch gets more steps than there was time for, counting surveys that have ended and those that the clerk began. Work buys nothing. | That the page gives it the right time. That time away comes to the same as time spent watching, in when surveys end and what the clerk does next. |
-| The clerk only finds work for idle hands. | He does nothing unless he's hired and on duty. He hands out only the shortest rod, where no survey has been begun. When he looks, he leaves nobody idle who could be sent there. | That he looks each second, and which stretch he chooses. |
+| An order does what was asked, and nothing else. | Sending starts that stretch with that rod and one surveyor. Adding a helper puts one at the end of the party, releasing takes the last but never the leader, and recalling takes them all. Those three keep the pegs and the part of a step. None of the four touches the money, or another stretch except to borrow. A refused order changes nothing. A purchase brings the next of that ware alone, and each rod is shorter and each kit quicker than the last. Sending is refused only if the stretch is manned, the rod is used or not owned, or there's nobody to go. Help is refused only if there's no party or nobody to go, and a purchase only if it's sold out, too dear or listed as needing a shorter rod. | That each button gives the order and the price that it names, and that none can be given while time away is being added up. |
+| An order takes someone who's idle, or else borrows a helper. | It takes the idle surveyor who was hired first. Only if there's none does it borrow, and then it's the last to join the largest party elsewhere, or the first in the list of equal ones. Nobody else moves, and no leader is borrowed. | That the panel and the list say so beforehand. |
+| The firm is honest. | It's never in debt, and it has spent just the listed prices of what it owns. Whoever is out has been hired, has a rod that the firm owns, and is in just one party, once. | The price list itself. |
+| Work goes by the clock. | In each spell of work, an unfinished survey gets just that time from each of its party, at the firm's pace. With no clerk on duty that's so however the time is cut up, and with one, the work lies between what its first party and its last would do. A recalled survey stands still. All the stretches together get no more steps than the staff had time for, counting surveys that have ended and those that the clerk began. Work buys nothing. | That the page gives it the right time. That the clerk's helpers work from just the second that they join. That time away comes to the same as time spent watching, in when surveys end and what the clerk does next. |
+| The clerk only finds work for idle hands. | He does nothing unless he's hired and on duty. He hands out only the shortest rod, where no survey has been begun, and adds helpers only when there's no such stretch left. He takes nobody from a party, and leaves a recalled survey alone. When he looks, he leaves nobody idle who could begin or help a survey. | That he looks each second, which stretch he begins, and that each helper goes to the smallest party. |
 | You can't spend your way into a dead end. | Whatever a firm has bought, it can afford the next rod once its records have reached the almanac's lengths for its own. | That the almanac has the lengths which the rods find. |
 | The contract ends when the foot rod has been all the way round. | It counts as finished just when every stretch has been measured with that rod. | The letters. |
 
-The graphs and their forecasts, the camera and saving are only tested. Nothing checks the lettering on
-the canvas, such as the scale bar's label.
+The graphs and their forecasts, the camera and saving are only tested. So is what the page shows of a
+party. Nothing checks the lettering on the canvas, such as the scale bar's label. parties.tests has a
+slow model of parties and the clerk, which the game is compared with on generated orders.
 
 ### Saved games
 
@@ -83,9 +85,6 @@ fails is put aside for a new game:
 That these last two checks pass honest games and refuse edited ones is only tested. The saved clock
 can't be checked, so an edit can still skip the waiting.
 
-A save keeps each party in its order of joining. In one from before there were parties, whoever is
-out leads a party of one.
-
 Every order is saved at once. Work between orders is saved only while the window has the focus, so
 that it can't cross an order in another window, and the rest is worked out again on loading. If
 another tab saves a game that can't be read, an open tab warns of that, plays on, and saves nothing
@@ -93,6 +92,9 @@ until its next order. It plays on if the save is removed, too.
 
 So to move the shore, or to change a price, would make people's saved games unreadable.
 almanac.tests stops the first, and `stet check` stops the second.
+
+A save keeps each party in its order of joining. In one from before there were parties, whoever is
+out leads a party of one. That earlier version can't read a newer save that has a survey in it.
 
 ## Limits
 
@@ -113,6 +115,12 @@ almanac.tests stops the first, and `stet check` stops the second.
 - Rocks, in the sea or on land, are scenery and aren't measured.
 - The clerk goes by the guessed pay for each step. That's the steepest graph, if the same rods have
   been used everywhere.
+- While the clerk is on duty, anyone who's released or recalled is found work at his next look, and
+  may go straight back. Stand him down to keep people idle.
+- The list's buttons can borrow for a stretch that the panel isn't showing, so a line under the list
+  says where from. A row counts its helpers as in "Mr Pym + 2".
+- Help turns the chart to its stretch, as Send does. A double click on Send doesn't also press Help.
+- A quick party is watched from higher up, so its single steps may be too small to see.
 - Tabs in one browser share a game.
 - Time away is worked through step by step on your return. With the foot rod that can take half a
   minute.
