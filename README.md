@@ -12,6 +12,7 @@ It's written in Stet, whose pages are experimental. It has been tried only in Ch
 
 - **Send** a surveyor to one of the ten stretches. The chart follows them, and draws their steps in
   red over the last rod's in blue. You're paid when they reach the end.
+- **Draw** the pay that a survey's steps have earned already, if you can't wait for the end.
 - **Help** a survey that's under way, and it goes faster. You can put everyone on the best shore.
 - **Read the graphs.** A line that climbs will go on paying, and a flat one won't. The dashes are a
   guess from the line alone, and some shores change their nature as the rods get shorter. Point
@@ -32,7 +33,7 @@ leaving cost nothing, and lose no part of a step.
   **Carry on** sends one.
 - **Who goes** is the idle surveyor who was hired first. If nobody is idle, an order borrows the helper
   who joined last from the largest party on another stretch, or the first in the list of those that
-  are equal. A leader is never borrowed. The panel says beforehand which stretch will lose a helper.
+  are equal. A leader is never borrowed. The panel says beforehand who would go, and from where.
 - **The clerk** first begins surveys. Then he adds those still idle, one at a time, to the smallest
   party, or the first in the list of those that are equal. He never borrows or releases anyone.
 - **The time left** of a survey under way goes by its party's pace. Any other time is for one surveyor.
@@ -48,8 +49,28 @@ least £260."
 - The sum is the pay for the whole steps so far, less the record, rounded down to its largest coin.
   If it's under a penny, the second sentence is left out.
 - A recalled survey reads the same while its own rod is chosen, and any other rod gets the graph's
-  usual guess. Setting out with another rod gives up the survey, and its sum with it.
+  usual guess. Setting out with another rod gives up the survey, and whatever of its sum hasn't been drawn.
 - A stretch with only the old chart's point has no guess to outrun, and shows no sum.
+
+## Drawing pay
+
+The panel of an unfinished survey has a button such as **Draw £703**, rounded down to its largest coin.
+So has a recalled survey's, while its own rod is chosen.
+
+- It puts in the purse exactly what the whole steps so far have earned, less what's been drawn
+  already. There's no fee. With under a penny to draw, it reads "Draw pay" and is disabled.
+- The panel then gives the total, as in "£703 10s 11¾d drawn so far."
+- When the survey ends, the purse gets the rest. The row's "+£" and "While you were away" give that rest.
+- The report's "Paid", the graph's guess and "at least" are for the whole survey. The field book's
+  "Earned" counts what's been drawn.
+- The record, the graph and the coastline change only when a survey ends. The clerk never draws.
+- **What's been drawn stays with the stretch if the survey is given up** for another rod. The purse
+  keeps it, and it comes out of the next pay there, and the next if that's too small. So no inch is
+  paid for twice. The panel says so, before and after.
+
+**A question for the owner:** is that last rule what you want? The ticket doesn't say what happens
+when drawn-on pegs are pulled up. To forget the sum would pay for the same coast again and again, and
+to take it back could put the firm in debt. The other safe choice is to refuse another rod there.
 
 ## The rules
 
