@@ -37,6 +37,6 @@ pub view Party(plot: Plot) {
 // Says who an order for this stretch would take off other work, if anyone.
 pub view Borrowing(stretch: Stretch) {
   if office.firm.lender(stretch) is some(lender) and office.firm.next_to_go(stretch) is some(who) {
-    <p id="borrowing">"Nobody is idle, so {lender.title} will lose a helper, {who.title}."</p>
+    <p id="borrowing">"The next to go would be {who.title}, borrowed from {lender.title}."</p>
   }
 }

@@ -135,7 +135,7 @@ test "with nobody idle, an order borrows the last helper of the largest party el
   set_time_limit(120s)
   tab = open_three_and_two()
   tab.click("Long Strand")
-  expect figure(tab, "#borrowing") == "Nobody is idle, so The Teeth will lose a helper, Mr Okoro."
+  expect figure(tab, "#borrowing") == "The next to go would be Mr Okoro, borrowed from The Teeth."
   tab.click("Survey it")
   expect figure(tab, "#party") == "Mr Okoro, at 120 steps a minute."
   tab.click("Send to Picnic Sands")
@@ -145,7 +145,7 @@ test "with nobody idle, an order borrows the last helper of the largest party el
   expect tab.is_disabled("Add a helper") and figure(tab, "#borrowing") == ""
   tab.click("The Teeth")
   expect figure(tab, "#borrowing")
-    == "Nobody is idle, so Gannet Cliffs will lose a helper, Mrs Lal."
+    == "The next to go would be Mrs Lal, borrowed from Gannet Cliffs."
   tab.click("Add a helper")
   expect figure(tab, "#party") == "Mr Pym and Mrs Lal, at 240 steps a minute."
   expect tab.is_disabled("Add a helper") and figure(tab, "#row-gannet small") == "Dr Fry, step 0"
@@ -171,7 +171,7 @@ test "Carry on borrows too, and a rod that's been used gives no warning of it" {
   tab.click("Recall")
   for _ in 0..2 { tab.click("Help at The Teeth") }
   tab.click("Gannet Cliffs")
-  expect figure(tab, "#borrowing") == "Nobody is idle, so The Teeth will lose a helper, Mrs Lal."
+  expect figure(tab, "#borrowing") == "The next to go would be Mrs Lal, borrowed from The Teeth."
   tab.type("Rod", "mile rod ✓")
   expect figure(tab, "#borrowing") == ""
   tab.type("Rod", "half-furlong rod")
