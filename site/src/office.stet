@@ -109,7 +109,7 @@ action announce(payment: Payment) {
 
 fn welcome_back(payments: [Payment]) {
   if payments.is_empty() { return }
-  pay = words.money(payments.sum(payment => payment.entry.pay))
+  pay = words.money(payments.sum(payment => payment.rest))
   toasts.show(
     "While you were away, {payments.size.with_noun("survey")} brought in {pay}.",
     duration: 10s,

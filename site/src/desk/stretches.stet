@@ -63,9 +63,7 @@ view StretchRow(plot: Plot) {
       <div class="progress" style.width="{100.0 * job.progress()}%"></div>
     }
     if office.windfalls.get(@stretch) is some(payment) {
-      <span class="windfall" key={payment.entry.report.rod}>
-        "+{words.money(payment.entry.pay)}"
-      </span>
+      <span class="windfall" key={payment.entry.report.rod}>"+{words.money(payment.rest)}"</span>
     }
     <button
       class="small send"

@@ -10,6 +10,9 @@ pub type Account {
   pub readonly old_chart: Report,  // What the Admiralty knew before the contract.
   pub readonly entries: List<Entry>,
   pub readonly record: Int,
+  // What's been paid ahead, for inches beyond the record. It's kept here and not with the survey,
+  // so that pulling up the pegs can't have those inches paid for again.
+  pub readonly drawn: Size = 0,
 }
   // No inch is paid for twice, and no new inch goes unpaid.
   claim @entries.sum(entry => entry.pay) == @record - @old_chart.inches()
@@ -26,15 +29,23 @@ pub fn Account.new(old_chart: Report) -> Account {
 
 pub fn Account.earned(self) -> Int { @record - @old_chart.inches() }
 
-// Enters a survey, and pays a farthing for each inch by which it beats the record.
+// The length that has been paid for, whether or not it's been reported.
+pub fn Account.paid_length(self) -> Int { @record + @drawn }
+
+pub fn Account.draw(edit self, sum: Size) { @drawn += sum }
+
+// Enters a survey, and pays a farthing for each inch by which it beats the record. What's been
+// drawn counts toward that.
 pub fn Account.file(edit self, report: Report) -> Entry {
   claim result.pay == max(0, report.inches() - old @record)
   claim result.report == report and @entries == old @entries + [result]
   claim @record == old @record + result.pay and @old_chart == old @old_chart
+  claim @paid_length() == max(old @paid_length(), report.inches())
 
   entry = Entry { report, pay: max(0, report.inches() - @record) }
   @entries.push(entry)
   @record += entry.pay
+  @drawn = max(0, @drawn - entry.pay)
   entry
 }
 

@@ -26,6 +26,7 @@ fn refiled(plot: Plot) -> Account {
     _ = account.file(almanac.report(plot.stretch, entry.report.rod))
   }
 
+  account.draw(plot.account.drawn)
   account
 }
 

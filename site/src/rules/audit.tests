@@ -10,6 +10,7 @@ type Order =
   | help(Stretch)
   | release(Stretch)
   | recall(Stretch)
+  | draw(Stretch)
   | buy(Ware)
   | wait(u16)
 
@@ -24,6 +25,7 @@ test "whatever has been played, its save is read back as it was" (
       :help(stretch) => _ = game.firm.add_helper(stretch)
       :release(stretch) => game.firm.release_helper(stretch)
       :recall(stretch) => game.firm.recall(stretch)
+      :draw(stretch) => _ = game.firm.draw(stretch)
       :buy(ware) => _ = game.firm.buy(ware)
       :wait(milliseconds) => _ = game.run_until(game.clock + Int(milliseconds))
     }
@@ -105,6 +107,16 @@ test "a game from before there were parties loads, with whoever is out leading a
   expect firm.send(:loch, :mile) and firm.work(1000).is_empty()
   expect firm.send(:gannet, :mile) and firm.work(1500).is_empty()
   expect game.firm == firm
+}
+
+// The last version wrote this, with only Wreckers' Bight left for the foot rod, and that recalled.
+const save_before_drawing: Str = embed "save_before_drawing.json"
+
+test "a game from before pay could be drawn loads with nothing drawn" {
+  var game = read_game(save_before_drawing) else panic("it was refused")
+  expect game.firm.purse == 4_473_703 and game.firm.drawn() == 0
+  expect game.firm.draw(:wreckers) and game.firm.drawn() == 604_800 * 12 - 6_582_193
+  expect read_game(json.encode(game)) == game
 }
 
 test "a save is refused if someone is in two parties, twice in one, or unhired" {

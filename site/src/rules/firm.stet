@@ -19,7 +19,7 @@ pub type Firm {
   claim @plots.size == stretch_count
   claim every i, plot in @plots { Int(plot.stretch) == i }
   // Every farthing came from an inch of new coast, and the firm is never in debt.
-  claim @purse + @spent == @plots.sum(plot => plot.account.earned())
+  claim @purse + @spent == @plots.sum(plot => plot.account.earned() + plot.account.drawn)
   claim @purse >= 0 and @spent >= 0
   // All that it owns was on sale to it, and was paid for at the listed price.
   claim @outfit.could_be_bought() and @spent == @outfit.pounds() * pound
@@ -77,6 +77,9 @@ pub fn Firm.plot(self, stretch: Stretch) -> read Plot {
 
 // The length of the whole coast, in inches, by each stretch's record.
 pub fn Firm.coast(self) -> Int { @plots.sum(plot => plot.account.record) }
+
+// What's been drawn for coast that no report has claimed yet.
+pub fn Firm.drawn(self) -> Int { @plots.sum(plot => plot.account.drawn) }
 
 // How many surveyors have been hired.
 pub spec fn Firm.staff(self) -> Int { Int(@outfit.surveyor) + 1 }
@@ -305,6 +308,13 @@ pub fn Firm.recall(edit self, stretch: Stretch) {
   @plots[Int(stretch)].recall()
 }
 
+// Banks what a survey's whole steps have earned so far, without waiting for its end.
+pub fn Firm.draw(edit self, stretch: Stretch) -> Bool {
+  sum = @plots[Int(stretch)].draw() else return false
+  @purse += sum
+  true
+}
+
 pub fn Firm.can_buy(self, ware: Ware) -> Bool {
   offer = @outfit.offer(ware) else return false
   @outfit.has_rod(offer.needs) and offer.pounds * pound <= @purse
@@ -333,7 +343,8 @@ pub fn Firm.buy(edit self, ware: Ware) -> Bool {
   true
 }
 
-pub data Payment { stretch: Stretch, entry: Entry }
+// `rest` is what the purse gets of a finished survey's pay, after what had been drawn.
+pub data Payment { stretch: Stretch, entry: Entry, rest: Size }
 
 pub spec fn entries_for(payments: [Payment], stretch: Int) -> [Entry] {
   payments.filter(payment => Int(payment.stretch) == stretch).map(payment => payment.entry)
@@ -341,9 +352,10 @@ pub spec fn entries_for(payments: [Payment], stretch: Int) -> [Entry] {
 
 // Has everyone work for a while, and banks the pay for the surveys that they finish.
 pub fn Firm.work(edit self, milliseconds: u32) -> List<Payment> {
-  // The payments are just what the purse has gained, and that's just what the coast has.
-  claim result.sum(payment => payment.entry.pay) == @purse - old @purse
-  claim @purse - old @purse == @coast() - old @coast()
+  // The payments are just what the purse has gained. With what had been drawn toward them, that's
+  // just what the coast has.
+  claim result.sum(payment => payment.rest) == @purse - old @purse
+  claim @purse - old @purse == @coast() - old @coast() + @drawn() - old @drawn()
   claim @outfit == old @outfit and @spent == old @spent
 
   // Each new report has its payment, under the name of its own stretch.
@@ -358,8 +370,8 @@ pub fn Firm.work(edit self, milliseconds: u32) -> List<Payment> {
 
   var payments = List<Payment>()
   for at, stretch in Stretch.all {
-    invariant payments.sum(payment => payment.entry.pay) == @purse - old @purse
-    invariant @purse - old @purse == @coast() - old @coast()
+    invariant payments.sum(payment => payment.rest) == @purse - old @purse
+    invariant @purse - old @purse == @coast() - old @coast() + @drawn() - old @drawn()
     invariant @outfit == old @outfit and @spent == old @spent
     invariant every i in 0..stretch_count {
       @plots[i].account.entries == (old @plots)[i].account.entries + entries_for(payments, i)
@@ -371,16 +383,17 @@ pub fn Firm.work(edit self, milliseconds: u32) -> List<Payment> {
 
     invariant every i in at..stretch_count { identical(@plots[i], (old @plots)[i]) }
 
-    if @work_on(stretch, milliseconds) is some(entry) { payments.push(Payment { stretch, entry }) }
+    if @work_on(stretch, milliseconds) is some(payment) { payments.push(payment) }
   }
 
   payments
 }
 
-fn Firm.work_on(edit self, stretch: Stretch, milliseconds: u32) -> Entry? {
-  // The purse grows by just what the coast does.
-  claim @purse - old @purse == @coast() - old @coast()
-  claim @purse - old @purse == (result?.pay else 0)
+fn Firm.work_on(edit self, stretch: Stretch, milliseconds: u32) -> Payment? {
+  // The purse grows by just what the coast does, less what had been drawn toward that.
+  claim @purse - old @purse == @coast() - old @coast() + @drawn() - old @drawn()
+  claim @purse - old @purse == (result?.rest else 0)
+  claim if result is some(payment) { payment.stretch == stretch }
   claim @outfit == old @outfit and @spent == old @spent
   claim every i in 0..stretch_count { i == Int(stretch) or identical(@plots[i], (old @plots)[i]) }
   claim has_walked(
@@ -390,9 +403,11 @@ fn Firm.work_on(edit self, stretch: Stretch, milliseconds: u32) -> Entry? {
   )
   claim @plots[Int(stretch)].account.entries
     == (old @plots)[Int(stretch)].account.entries
-      + (if result is some(entry) { [entry] } else { [] })
+      + (if result is some(payment) { [payment.entry] } else { [] })
 
+  drawn = @plot(stretch).account.drawn
   entry = try @plots[Int(stretch)].work(Int(milliseconds) * @party_pace(stretch))
-  @purse += entry.pay
-  entry
+  rest = max(0, entry.pay - drawn)
+  @purse += rest
+  Payment { stretch, entry, rest }
 }

@@ -1,4 +1,4 @@
-import ./firms { firm_of_twelve, firm_with, survey_all }
+import ./firms { complete, firm_of_twelve, firm_with, survey_all }
 import ./survey { Report, measure }
 
 test "a new firm has one surveyor, a mile rod and no money" {
@@ -109,11 +109,56 @@ test "all twelve walk Wreckers' Bight with the foot rod in 17 minutes and 32 sec
   expect firm.idle_surveyors().size == 12
 }
 
+test "drawing banks what the whole steps have earned, and the survey's end brings the rest" {
+  var firm = Firm()
+  expect not firm.draw(:teeth) and firm.send(:teeth, :mile)
+
+  // Six miles are short of the old chart's 414,370 inches, however near the seventh is.
+  expect firm.work(4666).is_empty() and not firm.draw(:teeth) and firm.purse == 0
+  expect firm.work(1).is_empty()
+  job = copy firm.plot(:teeth).job
+  expect firm.draw(:teeth) and not firm.draw(:teeth) and firm.purse == 7 * 63_360 - 414_370
+  expect firm.plot(:teeth).job == job and firm.coast() == 3_602_590
+  expect firm.work(2000).map(it => (it.entry.pay, it.rest)) == [(214_006, 214_006 - 29_150)]
+  expect firm.purse == 214_006 and firm.drawn() == 0 and not firm.draw(:teeth)
+}
+
+// It has drawn on 24 half miles of The Teeth, spent some of that, and recalled the survey.
+fn firm_that_drew() -> Firm {
+  var firm = Firm()
+  for stretch in [Stretch.gannet, :wreckers] { complete(edit firm, stretch, :mile) }
+  expect firm.buy(:rod) and firm.send(:teeth, :half_mile) and firm.work(16_000).is_empty()
+  expect firm.draw(:teeth) and firm.drawn() == 24 * 31_680 - 414_370 and firm.buy(:surveyor)
+  firm.recall(:teeth)
+  firm
+}
+
+test "pulling up the pegs and walking the same shore again draws nothing more" {
+  var firm = firm_that_drew()
+  purse = firm.purse
+  expect firm.send(:teeth, :mile) and firm.work(6000).is_empty() and not firm.draw(:teeth)
+  firm.recall(:teeth)
+  expect firm.send(:teeth, :half_mile) and firm.work(16_000).is_empty() and not firm.draw(:teeth)
+  expect firm.purse == purse and firm.work(1000).map(it => it.rest) == [9470]
+}
+
+test "what was drawn on a survey that's given up comes out of the next pay, and the next" {
+  var firm = firm_that_drew()
+  purse = firm.purse
+  expect firm.send(:teeth, :mile)
+  expect firm.work(60_000).map(it => (it.entry.pay, it.rest)) == [(214_006, 0)]
+  expect firm.purse == purse and firm.drawn() == 345_950 - 214_006
+  expect firm.send(:teeth, :half_mile)
+  expect firm.work(60_000).map(it => (it.entry.pay, it.rest)) == [(141_414, 9470)]
+  expect firm.purse == purse + 9470 and firm.drawn() == 0
+}
+
 type Order =
   | send(Stretch)
   | help(Stretch)
   | release(Stretch)
   | recall(Stretch)
+  | draw(Stretch)
   | buy(Ware)
   | wait(u16)
 
@@ -125,6 +170,7 @@ test "whatever is ordered, each report is the stretch's true measure" (orders: L
       :help(stretch) => _ = firm.add_helper(stretch)
       :release(stretch) => firm.release_helper(stretch)
       :recall(stretch) => firm.recall(stretch)
+      :draw(stretch) => _ = firm.draw(stretch)
       :buy(ware) => _ = firm.buy(ware)
       :wait(milliseconds) => _ = firm.work(milliseconds)
     }

@@ -22,7 +22,7 @@ const clerk_interval = 1000
 // The payments are all that has been reported, and all that the purse has gained. Nothing is
 // bought.
 spec fn is_paid(was: Firm, now: Firm, payments: [Payment]) -> Bool {
-  now.purse - was.purse == payments.sum(payment => payment.entry.pay)
+  now.purse - was.purse == payments.sum(payment => payment.rest)
     and now.outfit == was.outfit
     and now.spent == was.spent
     and every i in 0..stretch_count {

@@ -3,6 +3,7 @@ import json { Json }
 import ./account { Account, Entry }
 import ./catalogue { Surveyor }
 import ./island { Stretch }
+import ./money { penny }
 import ./rods { Rod }
 import ./shore { last_mark }
 import ./survey { Report, Walk, measure }
@@ -77,7 +78,8 @@ pub spec fn Plot.toil(self) -> Int {
 
 // The old chart was made with a rod a league long, and is the first record to beat.
 pub fn Plot.new(stretch: Stretch) -> Plot {
-  claim result.stretch == stretch and result.job is none and result.account.earned() == 0
+  claim result.stretch == stretch and result.job is none
+  claim result.account.earned() == 0 and result.account.drawn == 0
   claim result.account.old_chart.rod == :league and result.is_true()
 
   Plot { stretch, account: Account(measure(stretch.shore(), :league)), job: none }
@@ -103,6 +105,19 @@ pub fn Plot.least_pay(self, rod: Rod) -> Int {
   }
 
   max(0, @steps_with(rod) * rod.inches - @account.record)
+}
+
+// What the unfinished survey's steps have earned and hasn't been drawn, if that's a penny or more.
+pub fn Plot.drawable(self) -> Size? {
+  job = try @job
+  sum = @least_pay(job.walk.rod) - @account.drawn
+  if sum < penny { none } else { sum }
+}
+
+pub fn Plot.draw(edit self) -> Size? {
+  sum = try @drawable()
+  @account.draw(sum)
+  sum
 }
 
 // Someone has set out with `rod`: from the last peg if that was made with it, or else from the
@@ -195,6 +210,7 @@ pub spec fn is_worked(was: Plot, now: Plot, effort: Int) -> Bool {
   entry = now.account.entries.last() else return false
   now.account.entries == was.account.entries + [entry]
     and now.account.old_chart == was.account.old_chart
+    and now.account.drawn == max(0, was.account.drawn - entry.pay)
     and entry.report.rod == before.walk.rod
     and (entry.report.steps + 1) * effort_per_step <= before.toil() + effort
 }
