@@ -155,6 +155,10 @@ pub fn recall(stretch: Stretch) {
   save()
 }
 
+pub fn draw(stretch: Stretch) {
+  if @game.firm.draw(stretch) { save() }
+}
+
 pub fn buy(ware: Ware) {
   if @game.firm.buy(ware) { save() }
 }

@@ -5,6 +5,7 @@ import ../rules/account { Entry }
 import ../rules/plot { Job, Plot }
 import ../rules/rods { Rod }
 import ../words
+import ./drawing { Drawing }
 import ./graph { Graph }
 import ./orders
 import ./party { Borrowing, Party }
@@ -49,6 +50,7 @@ view UnderWay(plot: Plot, job: Job, who: Str) {
     if prospect(plot, @rod, office.firm.party_pace(plot.stretch), "Expect about") is some(outlook) {
       <p class="hint" id="outlook">{outlook}</p>
     }
+    <Drawing plot={plot} rod={@rod}/>
     <div class="row">
       <button class="small" on.click={orders.visit(plot.stretch)}>"Watch"</button>
       <button class="small" on.click={office.recall(plot.stretch)}>"Recall"</button>
@@ -82,6 +84,7 @@ view NextSurvey(plot: Plot) {
         "This pulls up the pegs of the unfinished {job.walk.rod.title} survey."
       </p>
     }
+    <Drawing plot={plot} rod={@rod}/>
     if @obstacle is none { <Borrowing stretch={plot.stretch}/> }
     if @obstacle is some(:nobody_to_spare) {
       <p class="hint">"Everyone is out. Wait, recall someone or hire another."</p>

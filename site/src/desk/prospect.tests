@@ -3,7 +3,7 @@ import test_tabs { BrowserTab, css, wait }
 import ../helpers { figure, open_game, test_start }
 import ../rules/account { Account }
 import ../rules/firm { Firm }
-import ../rules/firms { complete }
+import ../rules/firms { complete, firm_back_at_marbles }
 import ../rules/forecast { forecast }
 import ../rules/game { Game }
 import ../rules/island { Stretch }
@@ -19,23 +19,6 @@ fn young_firm(also: [Stretch]) -> Firm {
   var firm = Firm()
   for stretch in [Stretch.teeth, :gannet] + also { complete(edit firm, stretch, :mile) }
   if not firm.buy(:rod) { panic("the next rod is too dear") }
-  firm
-}
-
-// A firm with a fathom rod and stout boots, which left Giant's Marbles alone after the furlong rod.
-fn firm_back_at_marbles() -> Firm {
-  var firm = Firm()
-  while firm.outfit.rod != :fathom {
-    rod = firm.outfit.rod
-    for stretch in Stretch.all {
-      if stretch == :marbles and rod.inches < Rod.furlong.inches { continue }
-      complete(edit firm, stretch, rod)
-    }
-
-    if not firm.buy(:rod) { panic("the next rod is too dear") }
-  }
-
-  if not firm.buy(:kit) { panic("the boots are too dear") }
   firm
 }
 

@@ -46,3 +46,20 @@ pub fn firm_of_twelve() -> Firm {
   while firm.buy(:surveyor) {}
   firm
 }
+
+// A firm with a fathom rod and stout boots, which left Giant's Marbles alone after the furlong rod.
+pub fn firm_back_at_marbles() -> Firm {
+  var firm = Firm()
+  while firm.outfit.rod != :fathom {
+    rod = firm.outfit.rod
+    for stretch in Stretch.all {
+      if stretch == :marbles and rod.inches < Rod.furlong.inches { continue }
+      complete(edit firm, stretch, rod)
+    }
+
+    if not firm.buy(:rod) { panic("the next rod is too dear") }
+  }
+
+  if not firm.buy(:kit) { panic("the boots are too dear") }
+  firm
+}
