@@ -3,18 +3,20 @@
 import json
 import ./account { Account }
 import ./almanac { milestone_steps }
+import ./catalogue { Outfit }
 import ./game { Game }
 import ./island { Stretch }
 import ./plot { Plot }
+import ./rods { Rod }
 import ./survey { Walk }
 
 pub fn read_game(text: Str) -> Game? {
   game = try json.try_decode<Game>(text)
-  if game.firm.plots.all(plot => is_sound(plot)) { game } else { none }
+  if game.firm.plots.all(plot => is_sound(plot, game.firm.outfit)) { game } else { none }
 }
 
-fn is_sound(plot: Plot) -> Bool {
-  if plot.account != refiled(plot) { return false }
+fn is_sound(plot: Plot, outfit: Outfit) -> Bool {
+  if plot.account != refiled(plot) or not could_be_drawn(plot, outfit) { return false }
   job = plot.job else return true
   was_walked(plot.stretch, job.walk)
 }
@@ -28,6 +30,17 @@ fn refiled(plot: Plot) -> Account {
 
   account.draw(plot.account.drawn)
   account
+}
+
+// What's drawn has to be the pay for whole steps that one of the firm's rods has room for. They may
+// have been those of a survey that was given up, so the pegs in the ground can't settle it.
+fn could_be_drawn(plot: Plot, outfit: Outfit) -> Bool {
+  inches = plot.account.paid_length()
+  plot.account.drawn == 0 or Rod.all.any(rod => {
+    outfit.has_rod(rod)
+      and inches % rod.inches == 0
+      and inches <= almanac.report(plot.stretch, rod).inches()
+  })
 }
 
 // Only the steps since the last milestone have to be taken again.

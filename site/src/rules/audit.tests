@@ -1,6 +1,6 @@
 import ./catalogue { Ware }
 import ./firm { Firm }
-import ./firms { complete, firm_with }
+import ./firms { complete, firm_that_drew, firm_with }
 import ./rods { Rod }
 
 const busy = Game { firm: firm_with(:furlong) }
@@ -87,6 +87,27 @@ test "a peg that's been moved is refused" {
   expect_refused([(json.encode(peg), json.encode(walk_of(:loch, :mile, 2).peg))])
   expect_refused([("{peg.point.x}", "{peg.point.x + 1.0}")])
   expect_refused([("{peg.mark}", "{peg.mark - 1}")])
+}
+
+// The Teeth have room for 9 steps of the mile rod, which is the only one that this firm owns.
+test "a save is refused if it has drawn for steps that none of its rods could take" {
+  var firm = Firm()
+  expect firm.send(:teeth, :mile) and firm.work(6000).is_empty() and firm.draw(:teeth)
+  text = json.encode(Game { firm })
+  expect read_game(text) is not none and text.contains(`"drawn":155870`)
+  inches = each(9 * 63_360 + 1, 9 * 63_360 - 1, 10 * 63_360, 19 * 31_680)
+  forged = text.replace(":155870", ":{inches - 414_370}")
+  expect json.try_decode<Game>(forged) is not none and read_game(forged) is none
+
+  // Nor can the purse keep a sum that the account has forgotten.
+  expect read_game(text.replace(`"drawn":155870`, `"drawn":0`)) is none
+}
+
+test "what was drawn on a survey that's been given up is read back" {
+  var game = Game { firm: firm_that_drew() }
+  expect game.firm.send(:teeth, :mile)
+  _ = game.run_until(each(0, 6000, 60_000))
+  expect game.firm.drawn() > 0 and read_game(json.encode(game)) == game
 }
 
 expect read_game("") is none and read_game(`{}`) is none

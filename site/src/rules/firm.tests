@@ -1,4 +1,4 @@
-import ./firms { complete, firm_of_twelve, firm_with, survey_all }
+import ./firms { firm_of_twelve, firm_that_drew, firm_with, survey_all }
 import ./survey { Report, measure }
 
 test "a new firm has one surveyor, a mile rod and no money" {
@@ -121,16 +121,6 @@ test "drawing banks what the whole steps have earned, and the survey's end bring
   expect firm.plot(:teeth).job == job and firm.coast() == 3_602_590
   expect firm.work(2000).map(it => (it.entry.pay, it.rest)) == [(214_006, 214_006 - 29_150)]
   expect firm.purse == 214_006 and firm.drawn() == 0 and not firm.draw(:teeth)
-}
-
-// It has drawn on 24 half miles of The Teeth, spent some of that, and recalled the survey.
-fn firm_that_drew() -> Firm {
-  var firm = Firm()
-  for stretch in [Stretch.gannet, :wreckers] { complete(edit firm, stretch, :mile) }
-  expect firm.buy(:rod) and firm.send(:teeth, :half_mile) and firm.work(16_000).is_empty()
-  expect firm.draw(:teeth) and firm.drawn() == 24 * 31_680 - 414_370 and firm.buy(:surveyor)
-  firm.recall(:teeth)
-  firm
 }
 
 test "pulling up the pegs and walking the same shore again draws nothing more" {

@@ -63,3 +63,13 @@ pub fn firm_back_at_marbles() -> Firm {
   if not firm.buy(:kit) { panic("the boots are too dear") }
   firm
 }
+
+// It has drawn on 24 half miles of The Teeth, spent some of that, and recalled the survey.
+pub fn firm_that_drew() -> Firm {
+  var firm = Firm()
+  for stretch in [Stretch.gannet, :wreckers] { complete(edit firm, stretch, :mile) }
+  expect firm.buy(:rod) and firm.send(:teeth, :half_mile) and firm.work(16_000).is_empty()
+  expect firm.draw(:teeth) and firm.drawn() == 24 * 31_680 - 414_370 and firm.buy(:surveyor)
+  firm.recall(:teeth)
+  firm
+}
