@@ -23,7 +23,12 @@ pub view Drawing(plot: Plot, rod: Rod) {
       </button>
     </div>
   }
-  if plot.account.drawn > 0 {
-    <p id="drawn" role="status">"{words.money(plot.account.drawn)} drawn so far."</p>
-  }
+  if plot.account.drawn > 0 { <p id="drawn" role="status">{total(plot, rod)}</p> }
+}
+
+// More has been drawn than this rod's steps have earned only if a survey is, or would be, given up.
+fn total(plot: Plot, rod: Rod) -> Text {
+  drawn = words.money(plot.account.drawn)
+  if plot.account.drawn <= plot.least_pay(rod) { return "{drawn} drawn so far." }
+  "{drawn} has been drawn ahead, and will come out of the next pay here."
 }

@@ -1,8 +1,7 @@
 import test_tabs { BrowserTab, css, role, wait }
 import ../helpers { figure, open_game, test_start }
-import ../rules/audit
 import ../rules/firm { Firm }
-import ../rules/firms { complete, firm_back_at_marbles, firm_with }
+import ../rules/firms { firm_back_at_marbles, firm_that_drew, firm_with }
 import ../rules/game { Game }
 import ../rules/island { Stretch }
 
@@ -156,4 +155,25 @@ test "an older save has nothing drawn, and a double click draws once, for good" 
   expect figure(tab, "#purse") == "£5,363 13s 1½d" and tab.is_disabled("Draw pay")
   expect figure(tab, "#drawn") == "£703 10s 11¾d drawn so far."
   expect figure(tab, "#row-wreckers small") == "Called off, step 604,800"
+}
+
+test "the panel says that what's drawn outlasts a survey that's given up" {
+  set_time_limit(120s)
+  ahead = "has been drawn ahead, and will come out of the next pay here."
+  tab = open_at(firm_that_drew(), :teeth)
+  purse = figure(tab, "#purse")
+  expect figure(tab, "#drawn") == "£360 7s 3½d drawn so far."
+  tab.type("Rod", "mile rod")
+  expect figure(tab, "#drawn") == "£360 7s 3½d {ahead}"
+  tab.click("Survey it")
+  wait(6250ms)
+  expect figure(tab, "#row-teeth small") == "Mr Pym, step 9" and tab.is_disabled("Draw pay")
+  expect figure(tab, "#drawn") == "£360 7s 3½d {ahead}"
+  wait(750ms)
+  expect figure(tab, "#report dd.pay") == "£222 18s 5½d" and figure(tab, ".windfall") == "+£0"
+  expect figure(tab, "#drawn") == "£137 8s 10d {ahead}" and figure(tab, "#purse") == purse
+
+  // Gannet Cliffs and Wreckers' Bight paid £303 19s ¾d between them.
+  tab.click("Field book")
+  expect figure(tab, "#book-total") == "Earned £664 6s 4¼d, and spent £340."
 }
