@@ -6,18 +6,32 @@ import ../words
 
 // `rod` is the one that's at work, or else the one that's chosen.
 pub view Drawing(plot: Plot, rod: Rod) {
+  var is_holding_focus = false
   live sum = plot.drawable()
+
+  fn press(click_count: Int) {
+    // A double click draws once, and one that began on another button draws nothing.
+    if click_count > 1 { return }
+    office.draw(plot.stretch)
+
+    // A disabled button loses the keyboard's focus, so its row holds that until there's more to
+    // draw.
+    if click_count == 0 {
+      @is_holding_focus = true
+      Window.focus("drawing")
+    }
+  }
 
   // The button has a row to itself, so that nothing moves as its sum grows.
   if plot.job?.walk.rod == rod {
-    <div class="row">
+    <div class="row" id="drawing" tabindex="-1" on.blur={@is_holding_focus = false}>
       <button
         type="button"
         class="small"
         id="draw"
         disabled={@sum is none}
-        // A double click draws once, and one that began on another button draws nothing.
-        on.click={if event.click_count < 2 { office.draw(plot.stretch) }}
+        autofocus={@is_holding_focus and @sum is not none}
+        on.click={press(event.click_count)}
       >
         if @sum is some(sum) { "Draw {words.rough_money(sum)}" } else { "Draw pay" }
       </button>

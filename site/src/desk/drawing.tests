@@ -177,3 +177,38 @@ test "the panel says that what's drawn outlasts a survey that's given up" {
   tab.click("Field book")
   expect figure(tab, "#book-total") == "Earned £664 6s 4¼d, and spent £340."
 }
+
+test "the keyboard stays with the button from one draw to the next, until it's moved on" {
+  set_time_limit(120s)
+  tab = start_the_teeth()
+  wait(4750ms)
+  tab.focus("Watch")
+  tab.press("shift+tab")
+  expect tab.is_focused("Draw £30")
+  tab.press("enter")
+  expect tab.is_disabled("Draw pay")
+  wait(750ms)
+  tab.press("space")
+  expect figure(tab, "#drawn") == "£96 7s 3½d drawn so far."
+  tab.press("tab")
+  wait(750ms)
+  expect tab.is_enabled("Draw £66") and tab.is_focused("Watch")
+}
+
+test "a recalled survey is drawn on by keyboard on a phone, and isn't carried on by that" {
+  set_time_limit(120s)
+  tab = open_old_save()
+  tab.resize(360, 740)
+  tab.click(role(:tab, "Wreckers' Bight"))
+  tab.focus("Carry on")
+  tab.press("tab")
+  tab.press("enter")
+  expect figure(tab, "#drawn") == "£703 10s 11¾d drawn so far." and tab.is_enabled("Carry on")
+  expect not tab.overflows_horizontally(css(".panel"))
+  tab.press("shift+tab")
+  tab.press("enter")
+  wait(1s)
+  expect tab.is_visible(css("#under-way")) and tab.is_enabled(css("#draw"))
+  expect not tab.overflows_horizontally(css(".panel"))
+  expect not tab.overflows_horizontally(css("html"))
+}
