@@ -212,3 +212,17 @@ test "a recalled survey is drawn on by keyboard on a phone, and isn't carried on
   expect not tab.overflows_horizontally(css(".panel"))
   expect not tab.overflows_horizontally(css("html"))
 }
+
+test "two tabs can't draw for the same steps" {
+  set_time_limit(120s)
+  (one, other) = (start_the_teeth(), open_game())
+  wait(4500ms)
+  expect other.is_enabled("Draw £30")
+  one.click("Draw £30")
+  expect other.is_disabled("Draw pay")
+  wait(750ms)
+  other.click("Draw £66")
+  expect figure(one, "#purse") == "£96 7s 3½d"
+  wait(2s)
+  for tab in [one, other] { expect figure(tab, "#purse") == "£222 18s 5½d" }
+}

@@ -1,4 +1,6 @@
-import ./firms { firm_of_twelve, firm_that_drew, firm_with, survey_all }
+import ./audit { read_game }
+import ./firms { complete, firm_of_twelve, firm_that_drew, firm_with, survey_all }
+import ./game { Game }
 import ./survey { Report, measure }
 
 test "a new firm has one surveyor, a mile rod and no money" {
@@ -188,4 +190,56 @@ test "a saved firm can't own what it hasn't paid for, or use a rod on a stretch 
   )
 
   expect saved.contains(honest) and json.try_decode<Firm>(saved.replace(honest, forged)) is none
+}
+
+// It owns three rods, and hasn't been to The Teeth.
+fn firm_of_three_rods() -> Firm {
+  var firm = Firm()
+  for rod in [Rod.mile, :half_mile] {
+    for stretch in Stretch.all[1..] { complete(edit firm, stretch, rod) }
+    if not firm.buy(:rod) { panic("the next rod is too dear") }
+  }
+
+  firm
+}
+
+const three_rods = firm_of_three_rods()
+
+type OwnedRod = Rod where it is :mile | :half_mile | :quarter_mile
+
+// Each spell of work ends in a recall, so the next may carry on or pull up the pegs.
+test "however rods are swapped, a firm is paid once for the longest that it has walked" (
+  spells: List<(OwnedRod, u8, Bool)>,
+) {
+  var hasty = three_rods, patient = three_rods, paid_for = 414_370
+  for (rod, time, is_drawing) in spells {
+    expect hasty.send(:teeth, rod) == patient.send(:teeth, rod)
+    reports = hasty.work(u32(time) * 150).map(payment => payment.entry)
+    expect patient.work(u32(time) * 150).map(payment => payment.entry) == reports
+    for entry in reports { paid_for = max(paid_for, entry.report.inches()) }
+    if is_drawing {
+      walked = if patient.plot(:teeth).job is some(job) {
+        Int(job.walk.steps) * job.walk.rod.inches
+      } else {
+        0
+      }
+
+      expect hasty.draw(:teeth) == (walked - paid_for >= 4)
+      if walked - paid_for >= 4 { paid_for = walked }
+    }
+
+    expect hasty.purse == three_rods.purse + paid_for - 414_370
+    expect hasty.plot(:teeth).job == patient.plot(:teeth).job and hasty.coast() == patient.coast()
+    expect read_game(json.encode(Game { firm: hasty })) is not none
+    hasty.recall(:teeth)
+    patient.recall(:teeth)
+  }
+
+  // Once the shortest rod has been along, drawing has made no difference at all.
+  if not hasty.plot(:teeth).account.has_used(:quarter_mile) {
+    complete(edit hasty, :teeth, :quarter_mile)
+    complete(edit patient, :teeth, :quarter_mile)
+  }
+
+  expect hasty == patient
 }

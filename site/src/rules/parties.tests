@@ -1,4 +1,4 @@
-// A slow model of parties, written from the rules as the README gives them.
+// A slow model of parties and of drawing pay, written from the rules as the README gives them.
 import json
 import ./almanac
 import ./audit
@@ -33,6 +33,7 @@ type Shore {
   is_begun: Bool = false,
   is_done: Bool = false,
   walked: Int = 0,
+  drawn: Int = 0,
 }
 
 type Model { shores: List<Shore>, clock: Int = 0, has_clerk: Bool = false }
@@ -70,6 +71,15 @@ fn Model.clerk_looks(edit self) {
   }
 }
 
+fn Model.draw(edit self, stretch: Stretch) -> Bool {
+  edit shore = @shores[Int(stretch)]
+  inches = shore.walked / milliseconds_a_step * 330 * 12
+  earned = inches - almanac.report(stretch, :furlong).inches()
+  if shore.is_done or earned - shore.drawn < 4 { return false }
+  shore.drawn = earned
+  true
+}
+
 // Time goes by in tenths of a second.
 fn Model.tick(edit self) {
   for stretch in Stretch.all {
@@ -92,6 +102,7 @@ type Order =
   | bring(Busy, times: u8)
   | release(Busy)
   | recall(Busy)
+  | draw_everywhere
   | switch_clerk
   | wait(u8)
   | reload
@@ -111,8 +122,14 @@ fn expect_alike(game: Game, model: Model, payments: [Payment]) {
       report = almanac.report(stretch, :half_furlong)
       expect payment.entry.report == report
       expect payment.entry.pay == report.inches() - almanac.report(stretch, :furlong).inches()
+      expect payment.rest == payment.entry.pay - shore.drawn
     }
+
+    expect plot.account.drawn == (if shore.is_done { 0 } else { shore.drawn })
   }
+
+  expect game.firm.purse - firm_of_five.purse
+    == model.shores.sum(shore => shore.drawn) + payments.sum(payment => payment.rest)
 }
 
 test "parties agree with the model, watched or not" (orders: List<Order>, is_watched: Bool) {
@@ -134,6 +151,9 @@ test "parties agree with the model, watched or not" (orders: List<Order>, is_wat
       :recall(stretch) => {
         game.firm.recall(stretch)
         model.shores[Int(stretch)].party.clear()
+      }
+      :draw_everywhere => for stretch in Stretch.all {
+        expect game.firm.draw(stretch) == model.draw(stretch)
       }
       :switch_clerk => {
         game.is_clerk_on_duty = not game.is_clerk_on_duty
