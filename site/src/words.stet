@@ -41,7 +41,7 @@ pub fn money(farthings: Int) -> Text {
   "{pounds(farthings)} {small_change(farthings)}".trim()
 }
 
-// A sum that's still to come is given in its largest coin. That's spelled out, since "3s" reads as a time.
+// A sum to come is given only in its largest coin. That's spelled out, since "3s" reads as a time.
 pub fn rough_money(farthings: Int) -> Text {
   if farthings >= pound { return pounds(farthings) }
   if farthings >= shilling { return (farthings / shilling).with_noun("shilling") }

@@ -5,7 +5,7 @@ import ./catalogue { Outfit, Surveyor, Ware }
 import ./island { Stretch, stretch_count }
 import ./money { pound }
 import ./ordering { filter_keeps_order, is_rising }
-import ./plot { Plot, has_walked, is_begun, is_regrouped, is_released }
+import ./plot { Plot, has_walked, is_begun, is_drawn_on, is_regrouped, is_released }
 import ./rods { Rod }
 
 part proofs/firm
@@ -51,6 +51,12 @@ pub type Firm {
   claim every method {
     @outfit.includes(old @outfit)
       and every i in 0..stretch_count { @plots[i].account.record >= (old @plots)[i].account.record }
+  }
+  // Nor is it ever forgotten that a length has been paid for.
+  claim every method {
+    every i in 0..stretch_count {
+      @plots[i].account.paid_length() >= (old @plots)[i].account.paid_length()
+    }
   }
   // Nothing falsifies a length or a peg.
   claim every method {
@@ -310,6 +316,17 @@ pub fn Firm.recall(edit self, stretch: Stretch) {
 
 // Banks what a survey's whole steps have earned so far, without waiting for its end.
 pub fn Firm.draw(edit self, stretch: Stretch) -> Bool {
+  spec was = (old @plots)[Int(stretch)]
+  spec owed = was.walked() - was.account.record - was.account.drawn
+  claim result == (owed >= 4)
+  claim if not result { identical(self, old self) }
+  claim if result {
+    @purse == old @purse + owed and is_drawn_on(was, @plots[Int(stretch)], owed)
+  }
+
+  claim @outfit == old @outfit and @spent == old @spent
+  claim every i in 0..stretch_count { i == Int(stretch) or identical(@plots[i], (old @plots)[i]) }
+
   sum = @plots[Int(stretch)].draw() else return false
   @purse += sum
   true
@@ -350,6 +367,11 @@ pub spec fn entries_for(payments: [Payment], stretch: Int) -> [Entry] {
   payments.filter(payment => Int(payment.stretch) == stretch).map(payment => payment.entry)
 }
 
+// The payment is the report's pay, less what this firm had drawn toward it.
+spec fn is_the_rest(firm: Firm, payment: Payment) -> Bool {
+  payment.rest == max(0, payment.entry.pay - firm.plots[Int(payment.stretch)].account.drawn)
+}
+
 // Has everyone work for a while, and banks the pay for the surveys that they finish.
 pub fn Firm.work(edit self, milliseconds: u32) -> List<Payment> {
   // The payments are just what the purse has gained. With what had been drawn toward them, that's
@@ -357,6 +379,7 @@ pub fn Firm.work(edit self, milliseconds: u32) -> List<Payment> {
   claim result.sum(payment => payment.rest) == @purse - old @purse
   claim @purse - old @purse == @coast() - old @coast() + @drawn() - old @drawn()
   claim @outfit == old @outfit and @spent == old @spent
+  claim every payment in result { is_the_rest(old self, payment) }
 
   // Each new report has its payment, under the name of its own stretch.
   claim every i in 0..stretch_count {
@@ -372,6 +395,7 @@ pub fn Firm.work(edit self, milliseconds: u32) -> List<Payment> {
   for at, stretch in Stretch.all {
     invariant payments.sum(payment => payment.rest) == @purse - old @purse
     invariant @purse - old @purse == @coast() - old @coast() + @drawn() - old @drawn()
+    invariant every payment in payments { is_the_rest(old self, payment) }
     invariant @outfit == old @outfit and @spent == old @spent
     invariant every i in 0..stretch_count {
       @plots[i].account.entries == (old @plots)[i].account.entries + entries_for(payments, i)
@@ -393,7 +417,10 @@ fn Firm.work_on(edit self, stretch: Stretch, milliseconds: u32) -> Payment? {
   // The purse grows by just what the coast does, less what had been drawn toward that.
   claim @purse - old @purse == @coast() - old @coast() + @drawn() - old @drawn()
   claim @purse - old @purse == (result?.rest else 0)
-  claim if result is some(payment) { payment.stretch == stretch }
+  claim if result is some(payment) {
+    payment.stretch == stretch and is_the_rest(old self, payment)
+  }
+
   claim @outfit == old @outfit and @spent == old @spent
   claim every i in 0..stretch_count { i == Int(stretch) or identical(@plots[i], (old @plots)[i]) }
   claim has_walked(

@@ -30,6 +30,14 @@ spec fn is_paid(was: Firm, now: Firm, payments: [Payment]) -> Bool {
     }
 }
 
+// What had been drawn has only been set against the growth of the records.
+spec fn draws_nothing(was: Firm, now: Firm) -> Bool {
+  every i in 0..stretch_count {
+    now.plots[i].account.paid_length()
+      == max(was.plots[i].account.paid_length(), now.plots[i].account.record)
+  }
+}
+
 // With no clerk on duty, each member of each party has had just so long at the firm's pace, and no
 // other survey has been begun. With one, a survey that's still unfinished has had all that time
 // from those who were there at first, and no more than all of it from those who've joined since.
@@ -69,6 +77,7 @@ pub fn Game.run_until(edit self, now: SafeInt, most_steps: Int = Int.max_value()
   spec start = min(old @clock, now)
   spec top_pace = old @firm.staff() * old @firm.outfit.kit.pace
   claim is_paid(old @firm, @firm, result)
+  claim draws_nothing(old @firm, @firm)
   claim kept_pace(old self, @firm, @clock - start)
   claim took_time(old @firm, @firm, @clock - start)
   claim @is_clerk_on_duty == old @is_clerk_on_duty
@@ -86,7 +95,7 @@ pub fn Game.run_until(edit self, now: SafeInt, most_steps: Int = Int.max_value()
   @clock = min(@clock, now)
   while @clock < now and steps < most_steps {
     invariant is_paid(old @firm, @firm, payments) and kept_pace(old self, @firm, @clock - start)
-    invariant took_time(old @firm, @firm, @clock - start)
+    invariant took_time(old @firm, @firm, @clock - start) and draws_nothing(old @firm, @firm)
     invariant start <= @clock <= now and steps * 60_000 <= (@clock - start) * top_pace
 
     next_look = @clock.round_down(clerk_interval) + clerk_interval

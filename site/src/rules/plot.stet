@@ -54,6 +54,13 @@ pub type Plot {
       @least_pay(now.walk.rod) >= old @least_pay(was.walk.rod)
     }
   }
+  // No inch is paid for twice, since the length that's been paid for never falls. Nor is one paid
+  // for before it's walked: that length grows only to a report's, or to where the whole steps
+  // reach.
+  claim every method {
+    @account.paid_length() == max(old @account.paid_length(), @account.record)
+      or old @account.paid_length() < @account.paid_length() == @walked()
+  }
   // What's filed is the report of a whole walk, however often that was left and carried on.
   claim every method {
     if (old self).is_true() { @is_true() }
@@ -74,6 +81,11 @@ pub spec fn Plot.is_true(self) -> Bool {
 pub spec fn Plot.toil(self) -> Int {
   @account.entries.sum(entry => (entry.report.steps + 1) * effort_per_step)
     + (if @job is some(job) { job.toil() } else { 0 })
+}
+
+// The length of the unfinished survey's whole steps.
+pub spec fn Plot.walked(self) -> Int {
+  if @job is some(job) { job.walk.steps * job.walk.rod.inches } else { 0 }
 }
 
 // The old chart was made with a rod a league long, and is the first record to beat.
@@ -109,12 +121,32 @@ pub fn Plot.least_pay(self, rod: Rod) -> Int {
 
 // What the unfinished survey's steps have earned and hasn't been drawn, if that's a penny or more.
 pub fn Plot.drawable(self) -> Size? {
+  spec owed = @walked() - @account.record - @account.drawn
+  claim if result is some(sum) { sum == owed and owed >= 4 } else { owed < 4 }
+
   job = try @job
   sum = @least_pay(job.walk.rod) - @account.drawn
   if sum < penny { none } else { sum }
 }
 
+// So much more has been drawn. The survey, the reports and the record are as they were.
+pub spec fn is_drawn_on(was: Plot, now: Plot, sum: Int) -> Bool {
+  now.account.drawn == was.account.drawn + sum
+    and identical(now.job, was.job)
+    and now.stretch == was.stretch
+    and now.account.entries == was.account.entries
+    and now.account.old_chart == was.account.old_chart
+    and now.account.record == was.account.record
+}
+
 pub fn Plot.draw(edit self) -> Size? {
+  claim result == old @drawable()
+  claim if result is some(sum) {
+    is_drawn_on(old self, self, sum)
+  } else {
+    identical(self, old self)
+  }
+
   sum = try @drawable()
   @account.draw(sum)
   sum
