@@ -69,8 +69,9 @@ So has a recalled survey's, while its own rod is chosen.
   paid for twice. The panel says so, before and after.
 
 **A question for the owner:** is that last rule what you want? The ticket doesn't say what happens
-when drawn-on pegs are pulled up. To forget the sum would pay for the same coast again and again, and
-to take it back could put the firm in debt. The other safe choice is to refuse another rod there.
+to what's been drawn when the pegs are pulled up. To forget it would pay for the same coast again and
+again, and to take it back could put the firm in debt. The other safe choice is to refuse another rod
+there.
 
 ## The rules
 
@@ -78,8 +79,10 @@ to take it back could put the firm in debt. The other safe choice is to refuse a
 |-|-|-|
 | The shore is the same at every zoom and on every visit. | Each corner of an outline is at a place that depends on neither the zoom nor the view, and the corners run in order. The stretches join up. Surveyors walk the same pieces of shore that the corners mark. | That an outline has all the corners it should, at six zooms from the widest to the closest. That the canvas shows it, which is read back with the fathom rod. That each rod finds the same length of each stretch after every change to the code. |
 | A length is the whole rod steps plus the final gap. | A report's length is its steps times its rod, plus its gap. The steps are those of one whole walk from the start, however often that was left and carried on, and whoever joined or left. The gap is the distance from the last peg to the end, rounded down to an inch, and is shorter than the rod. No step goes back to an earlier piece of shore. | Finding the next peg: that it's one rod away, on a later piece, and at the first shore that the rod meets. That's tried for every step of every rod on the island. That the pegs are drawn where they are. |
-| A survey earns only its excess over the record. | It's paid a farthing for each inch over the record, and otherwise nothing. A record is the longest length reported, counting the old chart's. The purse plus what's been spent is just what the records have grown by. Each report has one payment, and those add up to the purse's gain. A rod is used on a stretch only once. | That the page shows those figures. |
-| A finished survey pays no less than any "at least" that was shown for it. | The sum is all that the whole steps have earned. It never falls while the survey keeps its pegs, and the pay is never less. | That the panel shows it, rounded down. |
+| A survey earns only its excess over the record. | It's paid a farthing for each inch over the record, and otherwise nothing. A record is the longest length reported, counting the old chart's. The purse plus what's been spent is just what the records have grown by, plus what's been drawn ahead of them. Each report has one payment, which is its pay less what had been drawn toward it, and those add up to the purse's gain from the work. A rod is used on a stretch only once. | That the page shows those figures. |
+| Nothing is drawn for a step that hasn't been taken, and no inch is paid for twice. | A draw brings just what the whole steps have earned, less what's been drawn, and is refused just when that's under a penny. The length of a stretch that's been paid for never falls, even when pegs are pulled up, and it grows only to a report's length or to where the whole steps reach. Neither work nor the clerk draws anything. | The button, its sum, the total under it and the field book's "Earned". |
+| Drawing changes no survey. | It leaves every survey's pegs, party, steps and part of a step as they were, and every report and record. A refused draw changes nothing. | That the surveys then end when they would have, with the same reports. |
+| A finished survey pays no less than any "at least" that was shown for it. | The sum is all that the whole steps have earned. It never falls while the survey keeps its pegs, and the pay, counting what was drawn, is never less. | That the panel shows it, rounded down. |
 | No time is given for a survey that has outrun its graph. | The panel is handed the sum in place of a guess just when the whole steps come to more than the graph suggests. Until then, a guess's steps lead to where the graph puts the end. | The length that the graph suggests, and the words and times on the page. |
 | An order does what was asked, and nothing else. | Sending starts that stretch with that rod and one surveyor. Adding a helper puts one at the end of the party, releasing takes the last but never the leader, and recalling takes them all. Those three keep the pegs and the part of a step. None of the four touches the money, or another stretch except to borrow. A refused order changes nothing. A purchase brings the next of that ware alone, and each rod is shorter and each kit quicker than the last. Sending is refused only if the stretch is manned, the rod is used or not owned, or there's nobody to go. Help is refused only if there's no party or nobody to go, and a purchase only if it's sold out, too dear or listed as needing a shorter rod. | That each button gives the order and the price that it names, and that none can be given while time away is being added up. |
 | An order takes someone who's idle, or else borrows a helper. | It takes the idle surveyor who was hired first. Only if there's none does it borrow, and then it's the last to join the largest party elsewhere, or the first in the list of equal ones. Nobody else moves, and no leader is borrowed. | That the panel and the list say so beforehand. |
@@ -91,7 +94,7 @@ to take it back could put the firm in debt. The other safe choice is to refuse a
 
 The graphs and their forecasts, the camera and saving are only tested. So is what the page shows of a
 party. Nothing checks the lettering on the canvas, such as the scale bar's label. parties.tests has a
-slow model of parties and the clerk, which the game is compared with on generated orders.
+slow model of parties, the clerk and drawing, which the game is compared with on generated orders.
 
 ### Saved games
 
@@ -100,10 +103,12 @@ fails is put aside for a new game:
 
 - It has to keep the rules above on money, prices, surveyors and rods.
 - Its reports and its old chart have to match the almanac, which has each rod's length of each stretch.
+- What's been drawn has to be the pay for whole steps that one of the firm's rods has room for there.
+  They may have been a given-up survey's, so it isn't checked that they were taken.
 - Each unfinished survey is walked again from the almanac's last milestone, and has to come to the
   same peg. That's under 10,000 steps a stretch.
 
-That these last two checks pass honest games and refuse edited ones is only tested. The saved clock
+That these last three checks pass honest games and refuse edited ones is only tested. The saved clock
 can't be checked, so an edit can still skip the waiting.
 
 Every order is saved at once. Work between orders is saved only while the window has the focus, so
@@ -116,6 +121,9 @@ almanac.tests stops the first, and `stet check` stops the second.
 
 A save keeps each party in its order of joining. In one from before there were parties, whoever is
 out leads a party of one. That earlier version can't read a newer save that has a survey in it.
+
+A save keeps what's been drawn, and one from before there was drawing loads with nothing drawn. That
+earlier version can't read a newer save until all that was drawn has been covered by reports.
 
 ## Limits
 
@@ -141,6 +149,7 @@ out leads a party of one. That earlier version can't read a newer save that has 
 - The list's buttons can borrow for a stretch that the panel isn't showing, so a line under the list
   says where from. A row counts its helpers as in "Mr Pym + 2".
 - Help turns the chart to its stretch, as Send does. A double click on Send doesn't also press Help.
+- A double click on Draw draws once, even if more steps are taken between the clicks.
 - A quick party is watched from higher up, so its single steps may be too small to see.
 - Tabs in one browser share a game.
 - Time away is worked through step by step on your return. With the foot rod that can take half a
