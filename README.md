@@ -75,26 +75,35 @@ there.
 
 ## The rules
 
-| Rule | Proved | Only tested |
-|-|-|-|
-| The shore is the same at every zoom and on every visit. | Each corner of an outline is at a place that depends on neither the zoom nor the view, and the corners run in order. The stretches join up. Surveyors walk the same pieces of shore that the corners mark. | That an outline has all the corners it should, at six zooms from the widest to the closest. That the canvas shows it, which is read back with the fathom rod. That each rod finds the same length of each stretch after every change to the code. |
-| A length is the whole rod steps plus the final gap. | A report's length is its steps times its rod, plus its gap. The steps are those of one whole walk from the start, however often that was left and carried on, and whoever joined or left. The gap is the distance from the last peg to the end, rounded down to an inch, and is shorter than the rod. No step goes back to an earlier piece of shore. | Finding the next peg: that it's one rod away, on a later piece, and at the first shore that the rod meets. That's tried for every step of every rod on the island. That the pegs are drawn where they are. |
-| A survey earns only its excess over the record. | It's paid a farthing for each inch over the record, and otherwise nothing. A record is the longest length reported, counting the old chart's. The purse plus what's been spent is just what the records have grown by, plus what's been drawn ahead of them. Each report has one payment, which is its pay less what had been drawn toward it, and those add up to the purse's gain from the work. A rod is used on a stretch only once. | That the page shows those figures. |
-| Nothing is drawn for a step that hasn't been taken, and no inch is paid for twice. | A draw brings just what the whole steps have earned, less what's been drawn, and is refused just when that's under a penny. The length of a stretch that's been paid for never falls, even when pegs are pulled up, and it grows only to a report's length or to where the whole steps reach. Neither work nor the clerk draws anything. | The button, its sum, the total under it and the field book's "Earned". |
-| Drawing changes no survey. | It leaves every survey's pegs, party, steps and part of a step as they were, and every report and record. A refused draw changes nothing. | That the surveys then end when they would have, with the same reports. |
-| A finished survey pays no less than any "at least" that was shown for it. | The sum is all that the whole steps have earned. It never falls while the survey keeps its pegs, and the pay, counting what was drawn, is never less. | That the panel shows it, rounded down. |
-| No time is given for a survey that has outrun its graph. | The panel is handed the sum in place of a guess just when the whole steps come to more than the graph suggests. Until then, a guess's steps lead to where the graph puts the end. | The length that the graph suggests, and the words and times on the page. |
-| An order does what was asked, and nothing else. | Sending starts that stretch with that rod and one surveyor. Adding a helper puts one at the end of the party, releasing takes the last but never the leader, and recalling takes them all. Those three keep the pegs and the part of a step. None of the four touches the money, or another stretch except to borrow. A refused order changes nothing. A purchase brings the next of that ware alone, and each rod is shorter and each kit quicker than the last. Sending is refused only if the stretch is manned, the rod is used or not owned, or there's nobody to go. Help is refused only if there's no party or nobody to go, and a purchase only if it's sold out, too dear or listed as needing a shorter rod. | That each button gives the order and the price that it names, and that none can be given while time away is being added up. |
-| An order takes someone who's idle, or else borrows a helper. | It takes the idle surveyor who was hired first. Only if there's none does it borrow, and then it's the last to join the largest party elsewhere, or the first in the list of equal ones. Nobody else moves, and no leader is borrowed. | That the panel and the list say so beforehand. |
-| The firm is honest. | It's never in debt, and it has spent just the listed prices of what it owns. Whoever is out has been hired, has a rod that the firm owns, and is in just one party, once. | The price list itself. |
-| Work goes by the clock. | In each spell of work, an unfinished survey gets just that time from each of its party, at the firm's pace. With no clerk on duty that's so however the time is cut up, and with one, the work lies between what its first party and its last would do. A recalled survey stands still. All the stretches together get no more steps than the staff had time for, counting surveys that have ended and those that the clerk began. Work buys nothing. | That the page gives it the right time. That the clerk's helpers work from just the second that they join. That time away comes to the same as time spent watching, in when surveys end and what the clerk does next. |
-| The clerk only finds work for idle hands. | He does nothing unless he's hired and on duty. He hands out only the shortest rod, where no survey has been begun, and adds helpers only when there's no such stretch left. He takes nobody from a party, and leaves a recalled survey alone. When he looks, he leaves nobody idle who could begin or help a survey. | That he looks each second, which stretch he begins, and that each helper goes to the smallest party. |
-| You can't spend your way into a dead end. | Whatever a firm has bought, it can afford the next rod once its records have reached the almanac's lengths for its own. | That the almanac has the lengths which the rods find. |
-| The contract ends when the foot rod has been all the way round. | It counts as finished just when every stretch has been measured with that rod. | The letters. |
+The proofs are about one game, played from a new firm. Two gaps are shared by every rule below:
 
-The graphs and their forecasts, the camera and saving are only tested. So is what the page shows of a
-party. Nothing checks the lettering on the canvas, such as the scale bar's label. parties.tests has a
-slow model of parties, the clerk and drawing, which the game is compared with on generated orders.
+- **The page is only tested.** That's all that it shows or draws, that each button gives the order and
+  the price that it names, and that it hands the game the right time. So are the graphs' forecasts, the
+  camera, saving, and sharing a game between tabs. Nothing checks the lettering on the canvas.
+- **Finding the next peg is only tested,** though for every step of every rod on the island. So it isn't
+  proved that a peg is on the shore, one rod from the last, at the first place that the rod meets, or
+  that a survey ever ends. The proofs on lengths and pay count the steps that this finds.
+
+| Rule | Proved | Also only tested |
+|-|-|-|
+| The shore is the same at every zoom and on every visit. | No zoom or view moves a corner of the shore. The corners run in order, and the stretches join up. A rod finds the same length of a stretch every time. | That no corner which should show is left out, at six zooms. That a change to the code leaves every length as it was. |
+| A length is the whole rod steps plus the final gap. | The steps are those of one whole walk from the start, whoever joined, left or was recalled. The gap is from the last peg to the end, rounded down to an inch, and is shorter than the rod. | |
+| A survey earns only its excess over the record. | It earns a farthing for each inch over the longest length reported so far, counting the old chart's. When it ends, the purse gets that pay less what's been drawn on the stretch, and never less than nothing. A rod is reported on a stretch only once. | |
+| Nothing is drawn for a step that hasn't been taken, and no inch is paid for twice. | A draw brings just what the whole steps have earned, less what's been drawn. It's refused only when that's under a penny. What's been drawn still counts if the survey is given up. Neither work nor the clerk draws anything. | |
+| Drawing changes no survey. | It changes no pegs, party, progress, report or record. A refused draw changes nothing. | That the surveys then end when they would have. |
+| A finished survey pays no less than any "at least" that was shown for it. | That sum is all that the whole steps have earned. It never falls while the survey keeps its pegs, and the report's pay is never less. Both include what's been drawn already. | |
+| No time is given for a survey that has outrun its graph. | The guess gives way to "at least" just when the whole steps come to more than the graph suggests. Until then, the steps left are counted to the graph's length. | |
+| An order does what was asked, and nothing else. | Sending puts one surveyor on the stretch with the chosen rod. A recalled survey is carried on if the rod is the same, and otherwise its pegs are pulled up. Adding a helper, releasing the last to join, and recalling everyone all keep the survey's progress. None of these touches the money, or another stretch except to borrow. A purchase brings just the next rod, surveyor, kit or clerk, and each rod is shorter and each kit quicker than the last. | That these orders can't be given while time away is being added up. |
+| No sensible order is refused. | Sending is refused only if the stretch is manned, the rod is used or not owned, or there's nobody to go. Help is refused only if there's no party or nobody to go. A purchase is refused only if it's sold out, too dear or needs a shorter rod. A refused order changes nothing. | |
+| An order takes someone who's idle, or else borrows a helper. | It takes the one that "Who goes" names, under Parties above. Nobody else moves, and no leader is borrowed or released. | |
+| The firm is honest. | The purse plus what's been spent is just the pay for the records' growth, plus what's been drawn ahead. The firm is never in debt, and has paid the listed price for all that it owns. Whoever is out has been hired, has one of the firm's rods, and is in just one party. | The price list itself. |
+| Work goes by the clock. | With no clerk on duty, each member of a party works for just the time that passes, at the firm's pace. With one, a survey that was under way and still is gets at least its first party's work, and at most its last's. Either way, a recalled survey stands still, the whole staff takes no more steps than it had time for, and work buys nothing. | With a clerk on duty, just when his surveys and helpers start, and when a survey ends. That time away comes to the same as time spent watching. |
+| The clerk only finds work for idle hands. | He does nothing unless he's hired and on duty. He begins surveys only with the shortest rod, and never on a stretch that has an unfinished one. He adds helpers only when there's nothing left to begin, and takes nobody from a party. When he looks, he leaves nobody idle who could begin or help a survey. | That he looks each second, which stretch he begins, and that each helper goes to the smallest party. |
+| You can't spend your way into a dead end. | Whatever you've bought, you can afford the next rod once your shortest has been all the way round. This takes each rod's lengths from a fixed table, the almanac. | That the almanac has the lengths which the rods really find. |
+| The contract ends when the foot rod has been all the way round. | It counts as finished just when every stretch has been measured with that rod. | |
+
+parties.tests has a slow model of parties, the clerk and drawing, which the game is compared with on
+generated orders.
 
 ### Saved games
 
