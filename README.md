@@ -120,9 +120,16 @@ fails is put aside for a new game:
 That these last three checks pass honest games and refuse edited ones is only tested. The saved clock
 can't be checked, so an edit can still skip the waiting.
 
-Every order is saved at once. Work between orders is saved only while the window has the focus, so
-that it can't cross an order in another window, and the rest is worked out again on loading. If
-another tab saves a game that can't be read, an open tab warns of that, plays on, and saves nothing
+Every order is saved at once, and **any order, purchase, draw or fresh start that's two seconds old
+outlasts a killed browser.** A crash can take back the last minute of the browser's ordinary storage,
+so each order also copies the save to a spare in IndexedDB. On opening, the page puts the spare back
+if it's the newer, and works the time since as usual. It takes no orders until it has looked, or
+waited ten seconds for an answer.
+
+Work between orders is saved only while the window has the focus, so that it can't cross an order in
+another window, and the rest is worked out again on loading.
+
+If another tab saves a game that can't be read, an open tab warns of that, plays on, and saves nothing
 until its next order. It plays on if the save is removed, too.
 
 So to move the shore, or to change a price, would make people's saved games unreadable.
@@ -140,6 +147,9 @@ earlier version can't read a newer save until all that was drawn has been covere
   nearly all on the crags and the boulders. A short rod follows it round the loops, and is paid for that.
 - **The device's clock is trusted.** To set it forward skips the waiting, and the work is kept when
   it's set back. That can't earn more than the shore holds.
+- **Outlasting a crash needs IndexedDB.** Where the browser refuses that, the game is still saved, but
+  a crash can take its last minute. If the spare can't be reached on opening, the next visit tries
+  again, unless an order has been given meanwhile.
 - **There's no export, and no way back to an unreadable save.** A game goes when the browser's storage
   is cleared. The next order moves a save that can't be read to the storage key `game.unread`, where
   only the browser's own tools can reach it.
@@ -168,7 +178,8 @@ earlier version can't read a newer save until all that was drawn has been covere
 
 site/src/rules has the island and the game, with no page in them, and all the claims but the one on
 the contract's end. Start with shore.stet and survey.stet. site/src/map draws the chart,
-site/src/desk has the panels around it, and office.stet holds the game and saves it.
+site/src/desk has the panels around it, and office.stet holds the game and saves it. spare.stet keeps
+the copy that outlasts a crash. The scripts in test/ drive a real Chromium, and need node.
 
 It uses Stet's look, icons, dialogs, toasts, tooltips, tabs, data table, gestures and zoom buttons.
 These parts were left:

@@ -14,7 +14,7 @@ view Page() {
   <div class="desk light">
     <Masthead/>
     // An order that was given before the books are up to date would take effect in the past.
-    <main inert={office.is_catching_up}>
+    <main inert={office.is_opening or office.is_catching_up}>
       <Dispatch/>
       <Chart/>
       <Drawers/>

@@ -1,11 +1,13 @@
 // A killed browser keeps its files, but its ordinary storage goes back to how it was at some
 // earlier time. test/crash.mjs kills a real one.
 import json
+import random
 import test_tabs { BrowserTab, css, open_blank_tab, wait }
-import ./helpers { test_start }
+import ./helpers { figure, open_game, test_start }
 import ./rules/firms { complete, firm_with }
 import ./rules/game { Game }
 import ./rules/island { Stretch }
+import ./spare { Spare }
 
 with test_tabs
 
@@ -98,10 +100,86 @@ test "each kind of order outlasts a crash" {
   expect expect_no_trace_of_crashes([[each(Order.all)]], each(false, true)) == 1
 }
 
-test "a browser that keeps crashing has the same game as one that never does" (
-  rounds: [[Order; 3]; 3],
-  loses_all: Bool,
-) {
+// A run takes seconds, so there are a few long ones, drawn from seeds.
+test "a browser that keeps crashing has the same game as one that never does" {
   set_time_limit(120s)
-  _ = expect_no_trace_of_crashes(rounds.map(orders => orders.list()), loses_all)
+  (seed, loses_all) = each((1, false), (2, false), (3, true), (4, true))
+  var dice = random.new(seed), rounds = List<List<Order>>()
+  for round in 0..6 {
+    // A fresh start leaves few orders to give, so it's kept for the later rounds.
+    kinds = Order.all.filter(order => order != :start_afresh or round >= 4)
+    rounds.push([])
+    for _ in 0..3 { rounds[round].push(kinds[dice.below(kinds.size)]) }
+  }
+
+  expect expect_no_trace_of_crashes(rounds, loses_all) >= 6
+}
+
+test "a game that has only been opened outlasts a crash that takes all ordinary storage" {
+  tab = open_game(saved: Game { firm: firm_with(:half_mile), clock: test_start })
+  before = books(tab)
+  crash(tab, Map())
+  wait(1s)
+  expect books(tab) == before and figure(tab, "#idle") == "3 of 3"
+}
+
+test "an order outlasts a crash when the clock has been set back since the last one" {
+  tab = open_game()
+  tab.store(:local, "game.stamp", "{test_start + 86_400_000}")
+  flushed = storage_of(tab)
+  tab.click("Send to The Teeth")
+  crash(tab, flushed)
+  wait(8s)
+  expect figure(tab, "#purse") == "£222 18s 5½d"
+}
+
+// An earlier release's tab saves its orders with no spare.
+test "the spare doesn't undo what was saved after it" {
+  tab = open_game()
+  tab.click("Send to Long Strand")
+  tab.store(:local, "game", json.encode(Game { firm: firm_with(:half_mile), clock: test_start }))
+  tab.reload()
+  wait(1s)
+  expect figure(tab, "#idle") == "3 of 3"
+}
+
+test "a crash doesn't bring back an unreadable save, or lose it once it's been put aside" {
+  tab = open_game()
+  tab.store(:local, "game", "rubbish")
+  flushed = storage_of(tab)
+  tab.click("Send to The Teeth")
+  crash(tab, flushed)
+  wait(8s)
+  expect figure(tab, "#purse") == "£222 18s 5½d" and figure(tab, ".toast") == ""
+  expect tab.stored(:local, "game.unread") == "rubbish"
+}
+
+test "a spare that can't be read is treated as any unreadable save is" {
+  tab = open_game(saved: Game { firm: firm_with(:half_mile), clock: test_start })
+  tab.store_file("game.spare", json.encode(Spare { stamp: test_start + 60_000, save: "balloons" }))
+  tab.reload()
+  wait(1s)
+  expect figure(tab, ".toast") == "Your saved game couldn't be read, so this is a new one. ×"
+  expect figure(tab, "#idle") == "1 of 1" and tab.stored(:local, "game") == "balloons"
+  tab.click("Send to The Teeth")
+  tab.reload()
+  wait(8s)
+  expect figure(tab, "#purse") == "£222 18s 5½d" and tab.stored(:local, "game.unread") == "balloons"
+}
+
+test "two tabs' orders all outlast a crash, and both tabs come back to them" {
+  set_time_limit(120s)
+  (one, other) = (open_game(), open_game())
+  one.click("Send to The Teeth")
+  wait(8s)
+  flushed = storage_of(one)
+  other.click("Hire Miss Anning for £90")
+  one.click("Send to Wreckers' Bight")
+  other.close()
+  crash(one, flushed)
+  reopened = open_game()
+  wait(10s)
+  for tab in [one, reopened] {
+    expect figure(tab, "#idle") == "2 of 2" and figure(tab, "#purse") == "£353 2s 5¾d"
+  }
 }

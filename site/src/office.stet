@@ -8,6 +8,7 @@ import ./rules/firm { Firm, Payment }
 import ./rules/game { Game }
 import ./rules/island { Stretch }
 import ./rules/rods { Rod }
+import ./spare { Spare }
 import ./words
 
 // After time away there may be millions of steps to work through, so they're spread over frames.
@@ -19,10 +20,17 @@ const save_interval = 15_000
 const least_absence = 5000
 
 // Another tab may be playing the same game, and its orders count here too.
-live saved =
-  storage.slot("game", Game { firm: Firm() }, from_text: audit.read_game, on.outside_change: load())
+live saved = storage.slot(
+  spare.save_key,
+  Game { firm: Firm() },
+  from_text: audit.read_game,
+  on.outside_change: load(),
+)
 
 var game: Game = @saved.value
+
+// Until the spare has been looked at, the game in hand may be from before a crash's last orders.
+pub var is_opening = true
 
 // When a save was last tried, so that full storage isn't tried again in every frame.
 var saved_at = 0
@@ -43,7 +51,41 @@ fn now() -> SafeInt {
   SafeInt.of(Clock.now().ms()) else panic("the clock is out of range")
 }
 
+task open_books {
+  match await spare.standing() {
+    :ahead(newer) => put_back(newer)
+    :behind => if @saved.found is not none { spare.keep() }
+    :level | :unknown => {}
+  }
+
+  @is_opening = false
+}
+
+// The game has to open even if the browser never answers. A spare that comes late is still put
+// back, unless an order has overtaken it.
+task stop_waiting_for_spare {
+  await sleep(10s)
+  @is_opening = false
+}
+
+// A spare that can't be read may be a later release's, so it's put back as it is.
+fn put_back(newer: Spare) {
+  if audit.read_game(newer.save) is some(recovered) {
+    @saved.set(recovered)
+    take_up(recovered)
+    if @saved.has_failed { return }
+  } else {
+    if not Storage.set(:local, spare.save_key, newer.save) { return }
+    @saved.read_again()
+    take_up(Game { firm: Firm() })
+  }
+
+  _ = spare.note(newer.stamp)
+}
+
 task keep_time {
+  run while not @is_opening
+
   loop {
     _ = await Window.next_frame()
     work()
@@ -52,6 +94,8 @@ task keep_time {
 }
 
 task warn_of_unreadable_save {
+  run while not @is_opening
+
   var was_unreadable = @saved.is_unreadable
   if was_unreadable {
     warn("Your saved game couldn't be read, so this is a new one.")
@@ -133,44 +177,51 @@ fn save() {
   @has_unsaved_pay = false
 }
 
+// Work needs no spare, since it can be done again. And a save that was refused mustn't get one, or
+// this page would replace the spare of a later release.
+fn save_order() {
+  save()
+  if not @saved.has_failed { spare.keep() }
+}
+
 pub fn select(stretch: Stretch) { @selected = stretch }
 
 pub fn send(stretch: Stretch, rod: Rod) -> Bool {
   is_sent = @game.firm.send(stretch, rod)
-  save()
+  save_order()
   is_sent
 }
 
 pub fn add_helper(stretch: Stretch) {
-  if @game.firm.add_helper(stretch) { save() }
+  if @game.firm.add_helper(stretch) { save_order() }
 }
 
 pub fn release_helper(stretch: Stretch) {
   @game.firm.release_helper(stretch)
-  save()
+  save_order()
 }
 
 pub fn recall(stretch: Stretch) {
   @game.firm.recall(stretch)
-  save()
+  save_order()
 }
 
 pub fn draw(stretch: Stretch) {
-  if @game.firm.draw(stretch) { save() }
+  if @game.firm.draw(stretch) { save_order() }
 }
 
 pub fn buy(ware: Ware) {
-  if @game.firm.buy(ware) { save() }
+  if @game.firm.buy(ware) { save_order() }
 }
 
 pub fn set_clerk_on_duty(is_on_duty: Bool) {
   @game.is_clerk_on_duty = is_on_duty
-  save()
+  save_order()
 }
 
 pub fn start_afresh() {
   take_up(Game { firm: Firm(), clock: now() })
   @windfalls.clear()
   @selected = :teeth
-  save()
+  save_order()
 }
