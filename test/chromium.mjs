@@ -10,7 +10,8 @@ import { isDeepStrictEqual } from "node:util"
 
 export { sleep }
 
-// Besides the site, this has an empty page at /blank.
+// Besides the site, this has an empty page at /blank. At /later it has the site under another
+// script's name, which is how a page knows one release from the next.
 const server = createServer(({ url }, response) => {
   const type = url.endsWith(".js") ? "text/javascript" : "text/html"
   try {
@@ -23,7 +24,9 @@ const server = createServer(({ url }, response) => {
 
 function contents(path) {
   if (path == "/blank") return ""
-  return readFileSync(join(process.env.SITE, path == "/" ? "index.html" : path), "utf8")
+  if (path == "/later") return contents("/").replaceAll(/(main[-\w]*)\.js/g, "$1LATER.js")
+  const file = path == "/" ? "index.html" : path.replace("LATER", "")
+  return readFileSync(join(process.env.SITE, file), "utf8")
 }
 
 await once(server.listen(0, "127.0.0.1").unref(), "listening")
