@@ -130,10 +130,16 @@ Work between orders is saved only while the window has the focus, so that it can
 another window, and the rest is worked out again on loading.
 
 If another tab saves a game that can't be read, an open tab warns of that, plays on, and saves nothing
-until its next order. It plays on if the save is removed, too.
+until its next order. What that does depends on who else is about:
 
-So to move the shore, or to change a price, would make people's saved games unreadable.
-almanac.tests stops the first, and `stet check` stops the second.
+- **If a later release has saved, its game is kept.** The order isn't saved, a notice says so, and the
+  page has to be reloaded.
+- **Otherwise the order replaces the save,** and puts it aside under the storage key `game.unread`.
+
+An open tab plays on if the save is removed, too.
+
+Because of the checks on loading, to move the shore or to change a price would make people's saved
+games unreadable. almanac.tests stops the first, and `stet check` stops the second.
 
 A save keeps each party in its order of joining. In one from before there were parties, whoever is
 out leads a party of one. That earlier version can't read a newer save that has a survey in it.
@@ -151,8 +157,7 @@ earlier version can't read a newer save until all that was drawn has been covere
   a crash can take its last minute. If the spare can't be reached on opening, the next visit tries
   again, unless an order has been given meanwhile.
 - **There's no export, and no way back to an unreadable save.** A game goes when the browser's storage
-  is cleared. The next order moves a save that can't be read to the storage key `game.unread`, where
-  only the browser's own tools can reach it.
+  is cleared. Only the browser's own tools can reach a save that's been put aside.
 
 ## Where the brief was silent
 

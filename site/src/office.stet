@@ -105,7 +105,7 @@ task warn_of_unreadable_save {
     _ = await Window.next_frame()
     if @saved.is_unreadable and not was_unreadable {
       warn(
-        "Another tab saved a game that can't be read here. Your next order will replace it with this one."
+        "Another tab saved a game that can't be read here. If your next order can't be saved, this page is out of date, so reload it."
       )
     }
 

@@ -184,8 +184,7 @@ test "time away doesn't undo what couldn't be saved" {
   expect figure(tab, "#purse") == "£132 18s 5½d" and figure(tab, "#idle") == "2 of 2"
 }
 
-const other_save_warning =
-  "Another tab saved a game that can't be read here. If your next order can't be saved, this page is out of date, so reload it."
+const other_save_warning = "Another tab saved a game that can't be read here. If your next order can't be saved, this page is out of date, so reload it."
 
 test "an open tab warns of a save that it can't read, and doesn't save over it unasked" {
   tab = open_game()
