@@ -8,7 +8,8 @@ import ../rules/survey { Walk }
 
 with test_tabs
 
-fn camera_on(tab: BrowserTab, stretch: Stretch) -> Camera {
+// With none, it's on the whole island.
+pub fn camera_on(tab: BrowserTab, stretch: Stretch?) -> Camera {
   box = tab.bounding_box(css("canvas"))
   origin = Point { x: 0.0, y: 0.0 }
   var framed = Camera {
@@ -18,7 +19,7 @@ fn camera_on(tab: BrowserTab, stretch: Stretch) -> Camera {
     height: box.height.round(),
   }
 
-  framed.jump(framed.framing(sketch(stretch)))
+  framed.jump(framed.framing(stretch.map(it => sketch(it)) else island_sketch))
   framed
 }
 

@@ -1,0 +1,73 @@
+#!/usr/bin/env node
+// Taps the names on the chart, where the browser really draws them.
+import assert from "node:assert/strict"
+import { becomes, check, sleep } from "./chromium.mjs"
+
+// Notes the box of each text on the page, as it was last drawn.
+function prepare() {
+  const fill = CanvasRenderingContext2D.prototype.fillText
+  window.drawn = {}
+  CanvasRenderingContext2D.prototype.fillText = function (text, x, y) {
+    const [ink, chart] = [this.measureText(text), this.canvas.getBoundingClientRect()]
+    drawn[text] = {
+      left: chart.x + x - ink.actualBoundingBoxLeft,
+      right: chart.x + x + ink.actualBoundingBoxRight,
+      top: chart.y + y - ink.actualBoundingBoxAscent,
+      bottom: chart.y + y + ink.actualBoundingBoxDescent,
+    }
+
+    fill.call(this, text, x, y)
+  }
+}
+
+// The texts of the next frame.
+function lettering(tab) {
+  return tab.run(async () => {
+    drawn = {}
+    for (const _ of [1, 2]) await new Promise(requestAnimationFrame)
+    return drawn
+  })
+}
+
+async function open_still(browser, screen) {
+  const tab = await browser.open({ ...screen, prepare })
+  const features = [{ name: "prefers-reduced-motion", value: "reduce" }]
+  await tab.send("Emulation.setEmulatedMedia", { features })
+  return tab
+}
+
+async function click_at(tab, x, y) {
+  for (const type of ["mousePressed", "mouseReleased"]) {
+    await tab.send("Input.dispatchMouseEvent", { type, x, y, button: "left", clickCount: 1 })
+  }
+}
+
+// Clicks each corner of each name that shows, a name at a time, so that each click has to change
+// what's selected.
+async function click_corners(tab) {
+  const titles = await tab.run(() => [...document.querySelectorAll(".about")].map(it => it.ariaLabel))
+  let clicks = 0
+  for (const [across, down] of [["left", "top"], ["right", "bottom"], ["left", "bottom"], ["right", "top"]]) {
+    for (const title of titles) {
+      const box = (await lettering(tab))[title]
+      const is_chart = (x, y) => document.elementFromPoint(x, y)?.tagName == "CANVAS"
+      if (!box || !await tab.run(is_chart, box[across], box[down])) continue
+      await click_at(tab, box[across], box[down])
+      await tab.shows("li.selected strong", title)
+      clicks += 1
+    }
+  }
+
+  return clicks
+}
+
+const corners = screen => async browser => {
+  const tab = await open_still(browser, screen)
+  assert(await click_corners(tab) >= 36)
+  await tab.click("Wreckers' Bight")
+  assert(await click_corners(tab) >= 4)
+}
+
+for (const [width, height] of [[360, 640], [1366, 657], [1920, 1200]]) {
+  await check(`all of a name selects it, at ${width} × ${height}`, corners({ width, height }))
+}
