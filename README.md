@@ -19,6 +19,8 @@ It's written in Stet, whose pages are experimental. It has been tried only in Ch
   or Tab to a dot for its length.
 - **Buy** shorter rods, from a mile down to a foot, and more surveyors, quicker kit and a clerk.
 - **Drag, scroll or pinch** the chart, or use the arrow keys, + and −. It zooms to single rocks.
+- **Tap or click** a name's lettering to select its stretch. Anywhere else selects the nearest shore
+  within 30 pixels, or with none that near, a name that's just beside it.
 - **Leave it.** The game is saved in the browser, and work goes on while the page is closed. The
   first rods take seconds, and the last takes the whole staff about an hour.
 
@@ -79,7 +81,8 @@ The proofs are about one game, played from a new firm. Two gaps are shared by ev
 
 - **The page is only tested.** That's all that it shows or draws, that each button gives the order and
   the price that it names, and that it hands the game the right time. So are the graphs' forecasts, the
-  camera, saving, and sharing a game between tabs. Nothing checks the lettering on the canvas.
+  camera, what a tap selects, saving, outlasting a crash, and sharing a game between tabs and releases.
+  Of the lettering on the canvas, only the stretches' names are checked.
 - **Finding the next peg is only tested,** though for every step of every rod on the island. So it isn't
   proved that a peg is on the shore, one rod from the last, at the first place that the rod meets, or
   that a survey ever ends. The proofs on lengths and pay count the steps that this finds.

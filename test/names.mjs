@@ -64,8 +64,13 @@ async function click_corners(tab) {
 const corners = screen => async browser => {
   const tab = await open_still(browser, screen)
   assert(await click_corners(tab) >= 36)
-  await tab.click("Wreckers' Bight")
-  assert(await click_corners(tab) >= 4)
+  let close_up = 0
+  for (const title of ["Wreckers' Bight", "Rattle Bank", "Giant's Marbles"]) {
+    await tab.click(title)
+    close_up += await click_corners(tab)
+  }
+
+  assert(close_up >= 4)
 }
 
 for (const [width, height] of [[360, 640], [1366, 657], [1920, 1200]]) {

@@ -4,6 +4,7 @@ import extra/gestures
 import extra/zoomable/buttons { Buttons }
 import ../office
 import ../rules/geometry { Point }
+import ../rules/island { Stretch }
 import ../rules/plot { Plot }
 import ./backdrop { Backdrop }
 import ./camera { closest_scale, widest_scale }
@@ -58,9 +59,16 @@ view Legend(plot: Plot) {
 }
 
 fn choose_at(pixel: Point) {
-  named = lettering.name_under(lens.camera, pixel)
-  stretch = if named is not none { named } else { coast.stretch_near(lens.camera, pixel, 30.0) }
-  if stretch is some(chosen) { office.select(chosen) }
+  if stretch_at(pixel) is some(chosen) { office.select(chosen) }
+}
+
+// A name's lettering comes first, then the nearest shore, and only then the space beside a name.
+fn stretch_at(pixel: Point) -> Stretch? {
+  pen = try document.create_element("canvas").get_context("2d")
+  (named, distance) = lettering.nearest_name(pen, lens.camera, office.selected, pixel)
+  if distance == 0.0 { return named }
+  if coast.stretch_near(lens.camera, pixel, 30.0) is some(shore) { return shore }
+  if distance <= 8.0 or lettering.is_in_clearing(named, lens.camera, pixel) { named } else { none }
 }
 
 fn press_key(event: KeyEvent) {

@@ -1,5 +1,5 @@
 // The coast as a camera sees it, in pixels.
-import ../rules/geometry { Point }
+import ../rules/geometry { Disc, Point }
 import ../rules/island { Stretch }
 import ./camera { Camera }
 
@@ -28,9 +28,25 @@ pub fn distance_to_line(line: [Point], pixel: Point) -> F64 {
 
 // The stretch that passes nearest to a pixel, if one is within `reach` pixels of it.
 pub fn stretch_near(camera: Camera, pixel: Point, reach: F64) -> Stretch? {
-  distances = Stretch.all.map(it => (distance_to_line(shoreline(it, camera, 8.0), pixel), it))
+  around = Disc { center: camera.to_island(pixel), radius: reach / camera.scale }
+  distances = Stretch.all.map(it => (distance_to_shore(it, around, 0.5 / camera.scale), it))
   (distance, stretch) = try distances.min_by(pair => pair.0)
-  if distance <= reach { stretch } else { none }
+  if distance <= around.radius { stretch } else { none }
+}
+
+// In inches from the middle of a disc. Close up, the corners are too far apart to go by alone.
+fn distance_to_shore(stretch: Stretch, around: Disc, detail: F64) -> F64 {
+  shore = stretch.shore()
+  corners = shore.outline(around, detail).map(corner => corner.point) + [shore.to]
+  var nearest = F64.infinity()
+  for i in 1..corners.size {
+    (from, to) = (corners[i - 1], corners[i])
+    along = to.minus(from)
+    share = (around.center.minus(from).dot(along) / along.dot(along)).clamp(0.0, 1.0)
+    nearest = min(nearest, from.toward(to, share).distance_to(around.center))
+  }
+
+  nearest
 }
 
 // The corner of the shore that's nearest the middle of the screen, as a point on the island. It's

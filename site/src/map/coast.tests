@@ -1,4 +1,3 @@
-import ../rules/geometry { Disc }
 import ./camera { closest_scale, widest_scale }
 
 test "at every zoom, the shore that shows is the true one, in the detail that was asked for" {

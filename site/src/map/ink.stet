@@ -39,17 +39,32 @@ pub fn fill(pen: Pen, path: Path2D, color: Str) {
   pen.fill(path)
 }
 
-// Writes centered text, with a pale edge that keeps it legible over anything.
-pub fn write(pen: Pen, text: Str, at: Point, style: Str, color: Str) {
+const edge_width = 3.5
+
+fn set_type(pen: Pen, style: Str) {
   pen.font =
     "{style} 'Iowan Old Style', 'Palatino Linotype', Palatino, Georgia, 'Liberation Serif', serif"
   pen.text_align = :center
   pen.text_baseline = :middle
+}
+
+// Writes centered text, with a pale edge that keeps it legible over anything.
+pub fn write(pen: Pen, text: Str, at: Point, style: Str, color: Str) {
+  set_type(pen, style)
   pen.stroke_style = "rgb(250 244 226 / 0.7)"
-  pen.line_width = 3.5
+  pen.line_width = edge_width
   pen.stroke_text(text, at.x, at.y)
   pen.fill_style = color
   pen.fill_text(text, at.x, at.y)
+}
+
+// How far a pixel is from the box round what `write` would draw, which is 0 inside it.
+pub fn distance_to_text(pen: Pen, text: Str, at: Point, style: Str, pixel: Point) -> F64 {
+  set_type(pen, style)
+  (box, offset) = (pen.measure_text(text), pixel.minus(at))
+  across = max(-box.actual_bounding_box_left - offset.x, offset.x - box.actual_bounding_box_right)
+  down = max(-box.actual_bounding_box_ascent - offset.y, offset.y - box.actual_bounding_box_descent)
+  max(0.0, max(across, down) - edge_width / 2.0)
 }
 
 // Sizes a canvas to so many CSS pixels, and gives a pen that draws in those.

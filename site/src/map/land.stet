@@ -45,7 +45,8 @@ pub fn paint(pen: Pen, camera: Camera) {
 
 fn paint_symbols(pen: Pen, camera: Camera, symbols: [Symbol]) {
   for symbol in symbols {
-    if lettering.name_under(camera, symbol.at) is none { ornaments.paint_symbol(pen, symbol) }
+    if Stretch.all.any(it => lettering.is_in_clearing(it, camera, symbol.at)) { continue }
+    ornaments.paint_symbol(pen, symbol)
   }
 }
 

@@ -26,24 +26,34 @@ fn name_pixel(stretch: Stretch, camera: Camera) -> Point {
   camera.to_screen(Point { x: east, y: south }.times(F64(mile)))
 }
 
-pub fn name_under(camera: Camera, pixel: Point) -> Stretch? {
-  Stretch.all.first_where(stretch => {
-    offset = name_pixel(stretch, camera).minus(pixel)
-    offset.x.abs() < 50.0 and offset.y.abs() < 14.0
+fn name_style(camera: Camera, is_selected: Bool) -> Text {
+  size = (camera.scale * F64(mile) * 0.5).clamp(10.0, 18.0).round()
+  if is_selected { "bold italic {size}px" } else { "italic {size}px" }
+}
+
+// Whether a pixel is in the clearing that the scenery leaves round a name.
+pub fn is_in_clearing(stretch: Stretch, camera: Camera, pixel: Point) -> Bool {
+  offset = name_pixel(stretch, camera).minus(pixel)
+  offset.x.abs() < 50.0 and offset.y.abs() < 14.0
+}
+
+// The name whose lettering is nearest to a pixel, and how many pixels away that is.
+pub fn nearest_name(pen: Pen, camera: Camera, selected: Stretch, pixel: Point) -> (Stretch, F64) {
+  distances = Stretch.all.map(it => {
+    style = name_style(camera, it == selected)
+    (it, ink.distance_to_text(pen, it.title, name_pixel(it, camera), style, pixel))
   })
+
+  distances.min_by(pair => pair.1) else panic("there are no stretches")
 }
 
 pub fn paint_names(pen: Pen, camera: Camera, selected: Stretch) {
-  size = (camera.scale * F64(mile) * 0.5).clamp(10.0, 18.0).round()
   for stretch in Stretch.all {
     paint_beacon(pen, camera, stretch.shore().from)
     pixel = name_pixel(stretch, camera)
     if not camera.shows(pixel, margin: 80.0) { continue }
-    if stretch == selected {
-      ink.write(pen, stretch.title, pixel, "bold italic {size}px", ink.red)
-    } else {
-      ink.write(pen, stretch.title, pixel, "italic {size}px", ink.sepia)
-    }
+    color = if stretch == selected { ink.red } else { ink.sepia }
+    ink.write(pen, stretch.title, pixel, name_style(camera, stretch == selected), color)
   }
 }
 

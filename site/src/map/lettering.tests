@@ -21,8 +21,9 @@ fn selected(tab: BrowserTab) -> Stretch {
 }
 
 fn tap(tab: BrowserTab, pixel: Point) -> Stretch {
-  tab.finger_down(css("canvas"), pixel.x, pixel.y)
-  tab.finger_up()
+  tab.point_at(css("canvas"), pixel.x, pixel.y)
+  tab.pointer_down()
+  tab.pointer_up()
   selected(tab)
 }
 
@@ -44,39 +45,25 @@ test "at any size, a tap on a shore or near it, clear of the names, selects the 
   (width, height, watched) =
     each((390, 664, none), (360, 640, none), (1366, 657, none), (360, 640, some(Stretch.stair)))
 
+  reach = each(0.0, 20.0)
   tab = open_on_phone(width, height)
   if watched is some(stretch) { tab.click(stretch.title) }
   wait(250ms)
   (camera, chart) = (camera_on(tab, watched), tab.bounding_box(css("canvas")))
-  obstacles = Stretch.all.map(it => room_for(tab, camera, it))
-    + tab.bounding_boxes(css(".zoomable-buttons")).map(box => grown(box, 12.0))
+  obstacles =
+    Stretch.all.map(it => room_for(tab, camera, it)) + [tab.bounding_box(css(".zoomable-buttons"))]
 
   var taps = 0
   for i, on_shore in round_the_island(camera) {
     turn = 2.4 * F64(i)
-    for reach in [0.0, 20.0] {
-      pixel = on_shore.plus(Point { x: turn.cos(), y: turn.sin() }.times(reach))
-      finger = BoundingBox { x: chart.x + pixel.x, y: chart.y + pixel.y, width: 0.1, height: 0.1 }
-      if not camera.shows(pixel, margin: -12.0) or obstacles.any(it => it.overlaps(finger)) {
-        continue
-      }
-
-      expect may_select(camera, pixel, tap(tab, pixel))
-      taps += 1
-    }
+    pixel = on_shore.plus(Point { x: turn.cos(), y: turn.sin() }.times(reach))
+    spot = BoundingBox { x: chart.x + pixel.x, y: chart.y + pixel.y, width: 0.1, height: 0.1 }
+    if not camera.shows(pixel, margin: -2.0) or obstacles.any(it => it.overlaps(spot)) { continue }
+    expect may_select(camera, pixel, tap(tab, pixel))
+    taps += 1
   }
 
-  expect taps >= 40
-}
-
-// A browser gives a button the touches that land close to it.
-fn grown(box: BoundingBox, by_each_way: F64) -> BoundingBox {
-  BoundingBox {
-    x: box.x - by_each_way,
-    y: box.y - by_each_way,
-    width: box.width + 2.0 * by_each_way,
-    height: box.height + 2.0 * by_each_way,
-  }
+  expect taps >= 20
 }
 
 test "with no shore near, a tap just beside a name selects it, and one further off doesn't" {
