@@ -1,7 +1,7 @@
 #!/usr/bin/env node
 // Taps the names on the chart, where the browser really draws them.
 import assert from "node:assert/strict"
-import { becomes, check, sleep } from "./chromium.mjs"
+import { check, sleep } from "./chromium.mjs"
 
 // Notes the box of each text on the page, as it was last drawn.
 function prepare() {
@@ -42,10 +42,14 @@ async function click_at(tab, x, y) {
   }
 }
 
+function titles_of(tab) {
+  return tab.run(() => [...document.querySelectorAll(".about")].map(it => it.ariaLabel))
+}
+
 // Clicks each corner of each name that shows, a name at a time, so that each click has to change
 // what's selected.
 async function click_corners(tab) {
-  const titles = await tab.run(() => [...document.querySelectorAll(".about")].map(it => it.ariaLabel))
+  const titles = await titles_of(tab)
   let clicks = 0
   for (const [across, down] of [["left", "top"], ["right", "bottom"], ["left", "bottom"], ["right", "top"]]) {
     for (const title of titles) {
@@ -63,7 +67,7 @@ async function click_corners(tab) {
 
 const corners = screen => async browser => {
   const tab = await open_still(browser, screen)
-  assert(await click_corners(tab) >= 36)
+  assert(await click_corners(tab) >= 40)
   let close_up = 0
   for (const title of ["Wreckers' Bight", "Rattle Bank", "Giant's Marbles"]) {
     await tab.click(title)
@@ -71,6 +75,30 @@ const corners = screen => async browser => {
   }
 
   assert(close_up >= 4)
+}
+
+const overlaps = (a, b) => a.left < b.right && b.left < a.right && a.top < b.bottom && b.top < a.bottom
+
+const on_a_phone = screen => async browser => {
+  const tab = await open_still(browser, { ...screen, mobile: true })
+  const covers = await tab.run(() => [".legend", ".zoomable-buttons"].map(it => {
+    return document.querySelector(it).getBoundingClientRect().toJSON()
+  }))
+
+  for (const title of (await titles_of(tab)).reverse()) {
+    const { [title]: box, ...others } = await lettering(tab)
+    assert(![...covers, ...Object.values(others)].some(it => overlaps(it, box)), `${title} is hidden`)
+    const touchPoints = [{ x: (box.left + box.right) / 2, y: (box.top + box.bottom) / 2 }]
+    await tab.send("Input.dispatchTouchEvent", { type: "touchStart", touchPoints })
+    await tab.send("Input.dispatchTouchEvent", { type: "touchEnd", touchPoints: [] })
+    await tab.shows("li.selected strong", title)
+    await sleep(100)
+    assert.deepEqual((await lettering(tab))["10 mi"], others["10 mi"], `${title} zooms`)
+  }
+}
+
+for (const [width, height] of [[390, 664], [360, 640]]) {
+  await check(`each name can be read and tapped, at ${width} × ${height}`, on_a_phone({ width, height }))
 }
 
 for (const [width, height] of [[360, 640], [1366, 657], [1920, 1200]]) {
