@@ -1,5 +1,8 @@
 import test_tabs { BoundingBox, BrowserTab, css, wait }
-import ../helpers { figure, open_on_phone }
+import ../helpers { figure, open_on_phone, test_start }
+import ../rules/firms { firm_with }
+import ../rules/game { Game }
+import ../rules/rods { Rod }
 import ./coast { may_select }
 import ./lens { camera_on }
 
@@ -72,4 +75,50 @@ test "with no shore near, a tap just beside a name selects it, and one further o
   expect tap(tab, name.plus(Point { x: 0.0, y: 40.0 })) == :teeth
   expect tap(tab, name.plus(Point { x: 90.0, y: 0.0 })) == :teeth
   expect tap(tab, name.plus(Point { x: 0.0, y: 13.0 })) == :saltings
+}
+
+// The bar, and the length that's written over it.
+fn scale_bar_boxes(chart: BoundingBox, camera: Camera) -> List<BoundingBox> {
+  inches = bar_length(camera.scale)
+  (length, text) = (F64(inches) * camera.scale, 8.0 * F64(words.exact_length(inches).size))
+  (left, bottom) = (chart.x + 16.0, chart.y + camera.height)
+  [
+    BoundingBox { x: left, y: bottom - 19.0, width: length, height: 6.0 },
+    BoundingBox { x: left + (length - text) / 2.0, y: bottom - 36.0, width: text, height: 14.0 },
+  ]
+}
+
+// A browser gives a button the touches that land close to it.
+fn within_reach_of(box: BoundingBox) -> BoundingBox {
+  BoundingBox { x: box.x - 8.0, y: box.y - 8.0, width: box.width + 16.0, height: box.height + 16.0 }
+}
+
+// The legend grows with the names of the rods, and the chart shrinks under a longer letter. The
+// lowest window leaves it as little room as a letter of three lines does.
+test "on a phone, the names are clear of each other and of all that's over the chart" {
+  set_time_limit(120s)
+  (width, height) = each((390, 664), (360, 640), (360, 622))
+  rod = each(Rod.mile, Rod.quarter_mile, Rod.half_furlong, Rod.chain)
+  var firm = firm_with(rod)
+  expect firm.send(:teeth, rod)
+  firm.recall(:teeth)
+  game = Game { firm, clock: test_start, is_clerk_on_duty: false }
+  tab = open_on_phone(width, height, saved: game)
+  (camera, chart) = (camera_on(tab, none), tab.bounding_box(css("canvas")))
+  expect tab.count(css(".legend li")) == 2
+  var taken = scale_bar_boxes(chart, camera)
+  taken.push(tab.bounding_box(css(".legend")))
+  taken.push(within_reach_of(tab.bounding_box(css(".zoomable-buttons"))))
+  var hidden = List<Stretch>()
+  for stretch in Stretch.all {
+    room = room_for(tab, camera, stretch)
+    is_on_chart = camera.shows(name_pixel(stretch, camera), margin: -room.height / 2.0)
+      and room.x >= chart.x
+      and room.x + room.width <= chart.x + chart.width
+
+    if not is_on_chart or taken.any(it => it.overlaps(room)) { hidden.push(stretch) }
+    taken.push(room)
+  }
+
+  expect hidden == []
 }
