@@ -177,6 +177,8 @@ earlier version can't read a newer save until all that was drawn has been covere
   says where from. A row counts its helpers as in "Mr Pym + 2".
 - Help turns the chart to its stretch, as Send does. A double click on Send doesn't also press Help.
 - A double click on Draw draws once, even if more steps are taken between the clicks.
+- On a phone the zoom buttons stand in a column. With the whole island in view at 390 × 664 or
+  360 × 640, every name is clear of them, the legend and the scale bar.
 - A quick party is watched from higher up, so its single steps may be too small to see.
 - Tabs in one browser share a game.
 - Time away is worked through step by step on your return. With the foot rod that can take half a

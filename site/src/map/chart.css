@@ -41,3 +41,8 @@ canvas:active { cursor: grabbing }
   border-top: 2px solid;
   vertical-align: middle;
 }
+
+/* In a row, these would cover a name on a phone. */
+@media (max-width: 46rem) {
+  .chart :global(.zoomable-buttons) { flex-direction: column }
+}

@@ -10,7 +10,7 @@ import ./ink { Pen, path_through }
 // In miles east and south of the island's middle.
 table name_place(stretch: Stretch) -> (F64, F64) {
   :teeth    => (-3.0, -0.2)
-  :gannet   => (-5.6, -6.7)
+  :gannet   => (-3.4, -4.1)
   :loch     => (-0.4, -8.2)
   :marbles  => (3.9, -6.2)
   :wreckers => (4.6, -0.5)
