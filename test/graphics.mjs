@@ -1,0 +1,58 @@
+#!/usr/bin/env node
+// The chart comes back by itself when the browser's graphics are reset.
+import { createHash } from "node:crypto"
+import { becomes, check, sleep } from "./chromium.mjs"
+
+function prepare() {
+  window.restorations = 0
+  addEventListener("contextrestored", () => restorations += 1, { capture: true })
+}
+
+// A digest of the chart as it's on the screen. To read the canvas itself could take it off the GPU.
+async function picture(tab) {
+  const box = await tab.run(() => document.querySelector("canvas").getBoundingClientRect().toJSON())
+  const clip = { x: box.x + 8, y: box.y + 8, width: box.width - 16, height: box.height - 16, scale: 1 }
+  const { data } = await tab.send("Page.captureScreenshot", { clip })
+  return createHash("sha256").update(data).digest("hex")
+}
+
+// The picture, once the camera has stopped.
+async function settled(tab) {
+  let last
+  await becomes(async () => {
+    await sleep(1000)
+    return last == (last = await picture(tab))
+  }, true)
+
+  return last
+}
+
+// Ends when the browser has given the canvas back.
+async function reset(browser, tab) {
+  const before = await tab.run(() => restorations)
+  await browser.send("Browser.crashGpuProcess")
+  await becomes(() => tab.run(() => restorations), before + 1)
+}
+
+async function press(tab, key) {
+  await tab.run(() => document.querySelector("canvas").focus())
+  for (const type of ["keyDown", "keyUp"]) {
+    await tab.send("Input.dispatchKeyEvent", { type, key, code: key })
+  }
+}
+
+await check("the island comes back after each reset, and a pan leaves no trace", async browser => {
+  const tab = await browser.open({ prepare })
+  await settled(tab)
+  await press(tab, "ArrowLeft")
+  const panned = await settled(tab)
+  await press(tab, "ArrowRight")
+  const whole = await settled(tab)
+  for (const _ of [1, 2]) {
+    await reset(browser, tab)
+    await becomes(() => picture(tab), whole, 2000)
+    await press(tab, "ArrowLeft")
+    await becomes(() => picture(tab), panned)
+    await press(tab, "ArrowRight")
+  }
+})
