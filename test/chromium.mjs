@@ -108,7 +108,8 @@ class Browser {
     await once(this.#process, "exit")
   }
 
-  // Opens a window, and waits until the game takes orders. `prepare` runs before the page's script.
+  // Opens a window, with no gliding, and waits until the game takes orders. `prepare` runs before
+  // the page's script.
   async open({ path = "/", width = 1366, height = 657, mobile = false, prepare = () => {} } = {}) {
     const { targetId } = await this.send("Target.createTarget", { url: "", newWindow: true })
     const { sessionId } = await this.send("Target.attachToTarget", { targetId, flatten: true })
@@ -116,6 +117,10 @@ class Browser {
     const deviceScaleFactor = mobile ? 2 : 1
     await tab.send("Emulation.setDeviceMetricsOverride", { width, height, mobile, deviceScaleFactor })
     await tab.send("Emulation.setTouchEmulationEnabled", { enabled: mobile })
+    await tab.send("Emulation.setEmulatedMedia", {
+      features: [{ name: "prefers-reduced-motion", value: "reduce" }],
+    })
+
     await tab.send("Page.enable")
     await tab.send("Page.addScriptToEvaluateOnNewDocument", { source: `(${prepare})()` })
     await tab.send("Page.navigate", { url: origin + path })

@@ -56,3 +56,27 @@ await check("the island comes back after each reset, and a pan leaves no trace",
     await press(tab, "ArrowRight")
   }
 })
+
+// Whatever the chart keeps from frame to frame, it has to be the same to the pixel afterwards.
+await check("any view comes back as it was, even if its tab was hidden", async browser => {
+  const tab = await browser.open({ prepare, width: 390, height: 664, mobile: true })
+  await tab.click("Send to The Teeth")
+  await tab.shows("#idle, #purse", "1 of 1", "£222 18s 5½d")
+  for (const labels of [[], ["Zoom in", "Zoom in", "Zoom in", "Zoom in"], ["Show all"]]) {
+    for (const label of labels) await tab.click(label)
+    const before = await settled(tab)
+    await reset(browser, tab)
+    await becomes(() => picture(tab), before, 2000)
+  }
+
+  const before = await settled(tab)
+  const { windowId } = await tab.send("Browser.getWindowForTarget")
+  const set_window = windowState => browser.send("Browser.setWindowBounds", { windowId, bounds: { windowState } })
+  await set_window("minimized")
+  await becomes(() => tab.run(() => document.hidden), true)
+  await browser.send("Browser.crashGpuProcess")
+  await sleep(2000)
+  await set_window("normal")
+  await becomes(() => tab.run(() => restorations), 4)
+  await becomes(() => picture(tab), before, 2000)
+})

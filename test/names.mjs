@@ -29,13 +29,6 @@ function lettering(tab) {
   })
 }
 
-async function open_still(browser, screen) {
-  const tab = await browser.open({ ...screen, prepare })
-  const features = [{ name: "prefers-reduced-motion", value: "reduce" }]
-  await tab.send("Emulation.setEmulatedMedia", { features })
-  return tab
-}
-
 async function click_at(tab, x, y) {
   for (const type of ["mousePressed", "mouseReleased"]) {
     await tab.send("Input.dispatchMouseEvent", { type, x, y, button: "left", clickCount: 1 })
@@ -66,7 +59,7 @@ async function click_corners(tab) {
 }
 
 const corners = screen => async browser => {
-  const tab = await open_still(browser, screen)
+  const tab = await browser.open({ ...screen, prepare })
   assert(await click_corners(tab) >= 40)
   let close_up = 0
   for (const title of ["Wreckers' Bight", "Rattle Bank", "Giant's Marbles"]) {
@@ -80,7 +73,7 @@ const corners = screen => async browser => {
 const overlaps = (a, b) => a.left < b.right && b.left < a.right && a.top < b.bottom && b.top < a.bottom
 
 const on_a_phone = screen => async browser => {
-  const tab = await open_still(browser, { ...screen, mobile: true })
+  const tab = await browser.open({ ...screen, prepare, mobile: true })
   const covers = await tab.run(() => [".legend", ".zoomable-buttons"].map(it => {
     return document.querySelector(it).getBoundingClientRect().toJSON()
   }))
