@@ -179,6 +179,7 @@ earlier version can't read a newer save until all that was drawn has been covere
 - A double click on Draw draws once, even if more steps are taken between the clicks.
 - On a phone the zoom buttons stand in a column. With the whole island in view at 390 × 664 or
   360 × 640, every name is clear of them, the legend and the scale bar.
+- If the browser's graphics are reset, the chart is drawn again as soon as the canvas is given back.
 - A quick party is watched from higher up, so its single steps may be too small to see.
 - Tabs in one browser share a game.
 - Time away is worked through step by step on your return. With the foot rod that can take half a

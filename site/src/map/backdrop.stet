@@ -15,9 +15,20 @@ pub type Backdrop {
   last_scale: F64 = 0.0,
 }
 
-pub fn Backdrop.new() -> Backdrop { Backdrop { canvas: document.create_element("canvas") } }
+// When the browser's graphics are reset, it gives the canvas back blank.
+var is_wiped = false
+
+fn note_wipe() { @is_wiped = true }
+fn take_wipe() -> Bool { replace(edit @is_wiped, false) }
+
+pub fn Backdrop.new() -> Backdrop {
+  canvas = document.create_element("canvas")
+  canvas.on_contextrestored(_ => note_wipe())
+  Backdrop { canvas }
+}
 
 pub fn Backdrop.draw(edit self, pen: Pen, camera: Camera, density: F64) {
+  if take_wipe() { @painted = none }
   if density != @density or not @will_do_for(camera) { @repaint(camera, density) }
   @last_scale = camera.scale
   painted = @painted else return
