@@ -70,11 +70,6 @@ So has a recalled survey's, while its own rod is chosen.
   keeps it, and it comes out of the next pay there, and the next if that's too small. So no inch is
   paid for twice. The panel says so, before and after.
 
-**A question for the owner:** is that last rule what you want? The ticket doesn't say what happens
-to what's been drawn when the pegs are pulled up. To forget it would pay for the same coast again and
-again, and to take it back could put the firm in debt. The other safe choice is to refuse another rod
-there.
-
 ## The rules
 
 The proofs are about one game, played from a new firm. Two gaps are shared by every rule below:
@@ -144,11 +139,9 @@ An open tab plays on if the save is removed, too.
 Because of the checks on loading, to move the shore or to change a price would make people's saved
 games unreadable. almanac.tests stops the first, and `stet check` stops the second.
 
-A save keeps each party in its order of joining. In one from before there were parties, whoever is
-out leads a party of one. That earlier version can't read a newer save that has a survey in it.
-
-A save keeps what's been drawn, and one from before there was drawing loads with nothing drawn. That
-earlier version can't read a newer save until all that was drawn has been covered by reports.
+A save keeps each party in its order of joining, and what's been drawn. In one from before there were
+parties, whoever is out leads a party of one, and one from before there was drawing loads with nothing
+drawn.
 
 ## Limits
 
@@ -159,6 +152,8 @@ earlier version can't read a newer save until all that was drawn has been covere
 - **Outlasting a crash needs IndexedDB.** Where the browser refuses that, the game is still saved, but
   a crash can take its last minute. If the spare can't be reached on opening, the next visit tries
   again, unless an order has been given meanwhile.
+- **Going back a release isn't supported.** An earlier one may not be able to read the save, and then
+  begins a new game.
 - **There's no export, and no way back to an unreadable save.** A game goes when the browser's storage
   is cleared. Only the browser's own tools can reach a save that's been put aside.
 
@@ -182,8 +177,7 @@ earlier version can't read a newer save until all that was drawn has been covere
 - If the browser's graphics are reset, the chart is drawn again as soon as the canvas is given back.
 - A quick party is watched from higher up, so its single steps may be too small to see.
 - Tabs in one browser share a game.
-- Time away is worked through step by step on your return. With the foot rod that can take half a
-  minute.
+- Time away is worked through step by step on your return. That can take a minute on a slow device.
 
 ## The code
 
