@@ -163,4 +163,28 @@ class Tab {
 
     return becomes(() => this.run(press, label), label)
   }
+
+  async press_on_chart(key) {
+    await this.run(() => document.querySelector("canvas").focus())
+    for (const type of ["keyDown", "keyUp"]) {
+      await this.send("Input.dispatchKeyEvent", { type, key, code: key })
+    }
+  }
+
+  // Holds the page's clock still, so that a slow machine can't miss a moment.
+  hold_clock() {
+    return this.run(async () => {
+      window.held = Date.now()
+      Date.now = () => held
+      await new Promise(requestAnimationFrame)
+    })
+  }
+
+  // Moves a held clock on, and lets the game catch up with it.
+  pass_time(milliseconds) {
+    return this.run(async milliseconds => {
+      held += milliseconds
+      for (const _ of [1, 2]) await new Promise(requestAnimationFrame)
+    }, milliseconds)
+  }
 }

@@ -23,16 +23,9 @@ const hire_and_send = times => async browser => {
 
 async function draw(browser) {
   let tab = await browser.open()
-
-  // The clock is held at step 7, so that a slow machine can't miss it.
-  await tab.run(async () => {
-    window.held = Date.now()
-    Date.now = () => held
-    await new Promise(requestAnimationFrame)
-  })
-
+  await tab.hold_clock()
   await tab.click("Send to The Teeth")
-  await tab.run(() => held += 4900)
+  await tab.pass_time(4900)
   await tab.shows("#row-teeth small", "Mr Pym, step 7")
   await tab.click("Recall")
   await tab.click("Draw £30")

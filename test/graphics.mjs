@@ -34,26 +34,19 @@ async function reset(browser, tab) {
   await becomes(() => tab.run(() => restorations), before + 1)
 }
 
-async function press(tab, key) {
-  await tab.run(() => document.querySelector("canvas").focus())
-  for (const type of ["keyDown", "keyUp"]) {
-    await tab.send("Input.dispatchKeyEvent", { type, key, code: key })
-  }
-}
-
 await check("the island comes back after each reset, and a pan leaves no trace", async browser => {
   const tab = await browser.open({ prepare })
   await settled(tab)
-  await press(tab, "ArrowLeft")
+  await tab.press_on_chart("ArrowLeft")
   const panned = await settled(tab)
-  await press(tab, "ArrowRight")
+  await tab.press_on_chart("ArrowRight")
   const whole = await settled(tab)
   for (const _ of [1, 2]) {
     await reset(browser, tab)
     await becomes(() => picture(tab), whole, 2000)
-    await press(tab, "ArrowLeft")
+    await tab.press_on_chart("ArrowLeft")
     await becomes(() => picture(tab), panned)
-    await press(tab, "ArrowRight")
+    await tab.press_on_chart("ArrowRight")
   }
 })
 

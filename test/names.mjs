@@ -2,32 +2,7 @@
 // Taps the names on the chart, where the browser really draws them.
 import assert from "node:assert/strict"
 import { check, sleep } from "./chromium.mjs"
-
-// Notes the box of each text on the page, as it was last drawn.
-function prepare() {
-  const fill = CanvasRenderingContext2D.prototype.fillText
-  window.drawn = {}
-  CanvasRenderingContext2D.prototype.fillText = function (text, x, y) {
-    const [ink, chart] = [this.measureText(text), this.canvas.getBoundingClientRect()]
-    drawn[text] = {
-      left: chart.x + x - ink.actualBoundingBoxLeft,
-      right: chart.x + x + ink.actualBoundingBoxRight,
-      top: chart.y + y - ink.actualBoundingBoxAscent,
-      bottom: chart.y + y + ink.actualBoundingBoxDescent,
-    }
-
-    fill.call(this, text, x, y)
-  }
-}
-
-// The texts of the next frame.
-function lettering(tab) {
-  return tab.run(async () => {
-    drawn = {}
-    for (const _ of [1, 2]) await new Promise(requestAnimationFrame)
-    return drawn
-  })
-}
+import { lettering, prepare } from "./lettering.mjs"
 
 async function click_at(tab, x, y) {
   for (const type of ["mousePressed", "mouseReleased"]) {
@@ -97,3 +72,13 @@ for (const [width, height] of [[390, 664], [360, 640]]) {
 for (const [width, height] of [[360, 640], [1366, 657], [1920, 1200]]) {
   await check(`all of a name selects it, at ${width} × ${height}`, corners({ width, height }))
 }
+
+await check("a click 6 pixels from a name selects it, and one 14 pixels off doesn't", async browser => {
+  const tab = await browser.open({ width: 1920, height: 1200, prepare })
+  const { left, top, bottom } = (await lettering(tab))["Wreckers' Bight"]
+  await click_at(tab, left - 14, (top + bottom) / 2)
+  await lettering(tab)
+  await tab.shows("li.selected strong", "The Teeth")
+  await click_at(tab, left - 6, (top + bottom) / 2)
+  await tab.shows("li.selected strong", "Wreckers' Bight")
+})

@@ -183,3 +183,36 @@ test "two tabs' orders all outlast a crash, and both tabs come back to them" {
     expect figure(tab, "#idle") == "2 of 2" and figure(tab, "#purse") == "£353 2s 5¾d"
   }
 }
+
+// The first release that kept a spare wrote this, 14 seconds before a test begins. The Teeth had
+// been surveyed, Miss Anning hired, and Mr Pym sent to Wreckers' Bight.
+const first_spare: Str = embed "first_spare.json"
+
+test "a spare from the first release that kept one is put back" {
+  tab = open_game()
+  tab.store_file("game.spare", first_spare)
+  crash(tab, Map())
+  wait(1s)
+  expect figure(tab, "#idle") == "2 of 2" and figure(tab, "#purse") == "£353 2s 5¾d"
+  expect tab.count(css(".toast[data-kind=warning]")) == 0
+  expect tab.stored(:local, "game.stamp") == "{test_start - 13_999}"
+}
+
+test "with no room to put a spare back, the newest readable game is played, until there is" {
+  (text, idle_while_full, idle_after) = each(
+    (json.decode<Spare>(first_spare).save, "2 of 2", "2 of 2"),
+    ("balloons", "3 of 3", "1 of 1"),
+  )
+
+  tab = open_game(saved: Game { firm: firm_with(:half_mile), clock: test_start })
+  before = storage_of(tab)
+  tab.store_file("game.spare", json.encode(Spare { stamp: test_start + 60_000, save: text }))
+  tab.set_storage_full(true)
+  tab.reload()
+  wait(1s)
+  expect figure(tab, "#idle") == idle_while_full and storage_of(tab) == before
+  tab.set_storage_full(false)
+  tab.reload()
+  wait(1s)
+  expect figure(tab, "#idle") == idle_after
+}

@@ -59,3 +59,38 @@ test "a report of thousands of steps reads the same in the panel, the graph and 
   expect tab.texts(css("tbody td")).chunks(6).list()[7].join("; ")
     == "The Teeth; 33 ft; 7,723; 8 ft 1 in; 48 mi 1,427 ft 1 in; £628 8s 6¼d"
 }
+
+test "after a longer rod, the legend goes back to the shortest, and the book sorts by length" {
+  set_time_limit(120s)
+  tab = open_game()
+  tab.resize(1366, 657)
+  for stretch in ["Wreckers' Bight", "Gannet Cliffs"] {
+    tab.click("Send to {stretch}")
+    wait(9s)
+  }
+
+  tab.click("Buy half-mile rod for £250")
+  tab.click("Send to The Teeth")
+  wait(17s)
+  tab.type("Rod", "mile rod")
+  tab.click("Survey it")
+  (red, blue) = (".legend li[style*='196, 40, 28']", ".legend li[style*='29, 79, 138']")
+  expect figure(tab, red) == "mile rod" and figure(tab, blue) == "half-mile rod"
+  wait(7s)
+  expect figure(tab, red) == "half-mile rod" and figure(tab, blue) == "mile rod"
+  expect tab.texts(css("#report dt"))[0] == "9 steps × 1 mi"
+  expect figure(tab, "#report dd.pay") == "£0"
+
+  shortest_first: List<Text> = [
+    "Gannet Cliffs at 6 mi 4,280 ft 1 in",
+    "The Teeth at 9 mi 4,844 ft 8 in",
+    "Wreckers' Bight at 11 mi 553 ft 7 in",
+    "The Teeth at 12 mi 789 ft 2 in",
+  ]
+
+  tab.click("Field book")
+  for rows in [shortest_first, shortest_first.reversed()] {
+    tab.click("Length")
+    expect tab.texts(css("tbody td")).chunks(6).map(cells => "{cells[0]} at {cells[4]}") == rows
+  }
+}

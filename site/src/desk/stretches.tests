@@ -1,6 +1,6 @@
 import test_tabs { css, wait }
 import ../helpers { figure, open_game, test_start }
-import ../rules/firms { complete, firm_with }
+import ../rules/firms { complete, firm_with, survey_all }
 import ../rules/game { Game }
 
 with test_tabs
@@ -69,4 +69,18 @@ test "each payment's badge is there for the three seconds after it, and at no ot
   }
 
   expect paid_at.size == 3
+}
+
+test "with every rod used and all the kit bought, the list, the shop and the graphs say so" {
+  set_time_limit(180s)
+  var firm = firm_with(:foot)
+  survey_all(edit firm)
+  tab = open_game(saved: Game { firm, clock: test_start })
+  tab.resize(1366, 657)
+  expect tab.texts(css(".stretches small")) == List.filled(10, Text("Measured to the foot"))
+  expect figure(tab, "#ware-rod p") == "Nobody makes a rod shorter than your foot."
+  expect figure(tab, "#ware-kit p") == "Nothing on earth is quicker than steam."
+  expect figure(tab, "figcaption") == "Ragged: halving the rod adds about 23%."
+  tab.click("Picnic Sands")
+  expect figure(tab, "figcaption") == "Worked out: halving the rod adds next to nothing."
 }
