@@ -1,7 +1,8 @@
-import test_tabs { BrowserTab, becomes_true, css, wait }
-import ./helpers { figure, open_game, test_start }
-import ./rules/firms { firm_with }
+import test_tabs { becomes_true, css, wait }
+import ./helpers { figure, open_game, press_at, test_start }
+import ./rules/firms { firm_with, off_duty }
 import ./rules/game { Game }
+import ./rules/geometry { Point }
 import ./rules/island { Stretch }
 
 with test_tabs
@@ -39,33 +40,23 @@ test "a stretch's bar shows how far along the shore its surveyor has come" {
   expect done.is_near(3.0 / 4.83, 0.1)
 }
 
-// Presses where a control is, whether or not it's listening.
-fn press_over(tab: BrowserTab, target: Str) {
-  box = tab.bounding_box(target)
-  tab.point_at(css("body"), box.x + box.width / 2.0, box.y + box.height / 2.0)
-  tab.pointer_down()
-  tab.pointer_up()
-}
-
 test "no order can be given until the time away has been added up" {
   set_time_limit(120s)
-  var away = Game {
-    firm: firm_with(:fathom),
-    clock: test_start - 86_400_000,
-    is_clerk_on_duty: false,
-  }
-
+  var away = off_duty(firm_with(:fathom), test_start - 86_400_000)
   for stretch in [Stretch.teeth, :gannet, :wreckers, :stair] {
     expect away.firm.send(stretch, :fathom)
   }
 
   tab = open_game(saved: away)
-  send = css("#row-loch .send")
-  press_over(tab, send)
+
+  // A click would wait for the button to listen, so this presses the page where it is.
+  box = tab.bounding_box(css("#row-loch .send"))
+  send = Point { x: box.x + box.width / 2.0, y: box.y + box.height / 2.0 }
+  press_at(tab, css("body"), send)
   expect tab.is_visible(css(".catching-up"))
   expect becomes_true(10s, () => not tab.is_visible(css(".catching-up")))
   expect figure(tab, "#idle") == "8 of 8" and figure(tab, "#row-loch small").starts_with("About")
-  press_over(tab, send)
+  press_at(tab, css("body"), send)
   expect figure(tab, "#idle") == "7 of 8" and figure(tab, "#row-loch small") == "Mr Pym, step 0"
 }
 

@@ -2,9 +2,9 @@
 // earlier time. test/crash.mjs kills a real one.
 import json
 import random
-import test_tabs { BrowserTab, css, open_blank_tab, wait }
+import test_tabs { BrowserTab, css, wait }
 import ./helpers { figure, open_game, test_start }
-import ./rules/firms { complete, firm_with }
+import ./rules/firms { complete, firm_with, off_duty }
 import ./rules/game { Game }
 import ./rules/island { Stretch }
 import ./spare { Spare }
@@ -43,16 +43,7 @@ fn busy_game() -> Game {
 
   expect firm.send(:teeth, :furlong) and firm.add_helper(:teeth)
   while firm.plot(:teeth).drawable() is none { _ = firm.work(1000) }
-  Game { firm, clock: test_start, is_clerk_on_duty: false }
-}
-
-fn open_in(browser: Str, game: Game) -> BrowserTab {
-  tab = open_blank_tab(browser: browser)
-  tab.set_frame_rate(1)
-  tab.set_reduced_motion(true)
-  tab.store(:local, "game", json.encode(game))
-  tab.visit("/")
-  tab
+  off_duty(firm, test_start)
 }
 
 fn storage_of(tab: BrowserTab) -> Map<Text, Text?> {
@@ -74,7 +65,8 @@ fn books(tab: BrowserTab) -> List<Text> {
 // storage loses that round, or all of them. Returns how many orders could be given.
 fn expect_no_trace_of_crashes(rounds: [List<Order>], loses_all: Bool) -> Int {
   game = busy_game()
-  (steady, shaky) = (open_in("steady", game), open_in("shaky", game))
+  steady = open_game(saved: game, browser: "steady", frame_rate: 1)
+  shaky = open_game(saved: game, browser: "shaky", frame_rate: 1)
   var flushed = storage_of(shaky), given = 0
   wait(1s)
   for orders in rounds {

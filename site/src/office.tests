@@ -2,7 +2,7 @@ import json
 import test_tabs { BrowserTab, becomes_true, css, wait }
 import ./attention { Attention }
 import ./helpers { figure, open_game, test_start }
-import ./rules/firms { firm_with, firm_with_four_left }
+import ./rules/firms { firm_with, firm_with_four_left, off_duty }
 
 with test_tabs
 
@@ -138,7 +138,7 @@ test "a save whose survey has been given steps that it never took is refused" {
 // The pegs are driven by the browser's arithmetic, and have to agree with the almanac's to the bit.
 test "a long survey is read back after it has passed a milestone" {
   set_time_limit(120s)
-  var late = Game { firm: firm_with(:perch), clock: test_start - 900_000, is_clerk_on_duty: false }
+  var late = off_duty(firm_with(:perch), test_start - 900_000)
   expect late.firm.send(:teeth, :perch)
   tab = open_game(saved: late)
   wait(750ms)

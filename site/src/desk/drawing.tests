@@ -1,9 +1,6 @@
 import test_tabs { BrowserTab, css, role, wait }
-import ../helpers { figure, open_game, test_start }
-import ../rules/firm { Firm }
-import ../rules/firms { firm_back_at_marbles, firm_that_drew, firm_with }
-import ../rules/game { Game }
-import ../rules/island { Stretch }
+import ../helpers { figure, open_firm, open_game }
+import ../rules/firms { after_steps, firm_back_at_marbles, firm_that_drew, firm_with }
 
 with test_tabs
 
@@ -76,24 +73,11 @@ test "a survey whose whole steps never pass the record has nothing to draw" {
   expect figure(tab, ".windfall") == "+£24 7s ¼d" and figure(tab, "#purse") == "£24 7s ¼d"
 }
 
-fn open_at(firm: Firm, stretch: Stretch) -> BrowserTab {
-  tab = open_game(saved: Game { firm, clock: test_start, is_clerk_on_duty: false })
-  tab.click(stretch.title)
-  tab
-}
-
-// Sends one surveyor, and recalls them when they've just taken so many steps.
-fn walk(edit firm: Firm, stretch: Stretch, rod: Rod, steps: Int) {
-  expect firm.send(stretch, rod)
-  expect firm.work(u32((steps * 60_000).ceil_div(firm.outfit.kit.pace))).is_empty()
-  firm.recall(stretch)
-}
-
 test "a recalled survey can be drawn on while its own rod is chosen, and stays recalled" {
   set_time_limit(120s)
-  var firm = firm_back_at_marbles()
-  walk(edit firm, :marbles, :fathom, 8000)
-  tab = open_at(firm, :marbles)
+  var firm = after_steps(firm_back_at_marbles(), :marbles, :fathom, 8000)
+  firm.recall(:marbles)
+  tab = open_firm(firm, at: :marbles)
   tab.type("Rod", "perch rod")
   expect tab.count(css("#draw")) == 0
   tab.type("Rod", "fathom rod")
@@ -118,11 +102,13 @@ test "under a penny can't be drawn, and a draw brings its odd farthings" {
   set_time_limit(120s)
   var firm = firm_with(:yard)
   expect firm.plot(:rattle).account.record == 408_417
-  walk(edit firm, :rattle, :yard, 11_345)
-  expect open_at(firm, :rattle).is_disabled("Draw pay")
+  firm = after_steps(firm, :rattle, :yard, 11_345)
+  firm.recall(:rattle)
+  expect open_firm(firm, at: :rattle).is_disabled("Draw pay")
 
-  walk(edit firm, :rattle, :yard, 1)
-  tab = open_at(firm, :rattle)
+  firm = after_steps(firm, :rattle, :yard, 1)
+  firm.recall(:rattle)
+  tab = open_firm(firm, at: :rattle)
   expect figure(tab, "#row-rattle small") == "Called off, step 11,346"
   tab.click("Draw 9 pence")
   expect figure(tab, "#drawn") == "9¾d drawn so far."
@@ -160,7 +146,7 @@ test "an older save has nothing drawn, and a double click draws once, for good" 
 test "the panel says that what's drawn outlasts a survey that's given up" {
   set_time_limit(120s)
   ahead = "has been drawn ahead, and will come out of the next pay here."
-  tab = open_at(firm_that_drew(), :teeth)
+  tab = open_firm(firm_that_drew(), at: :teeth)
   purse = figure(tab, "#purse")
   expect figure(tab, "#drawn") == "£360 7s 3½d drawn so far."
   tab.type("Rod", "mile rod")

@@ -1,7 +1,6 @@
 import test_tabs { css, wait }
-import ../helpers { figure, open_game, test_start }
+import ../helpers { figure, open_firm, open_game }
 import ../rules/firms { firm_with }
-import ../rules/game { Game }
 
 with test_tabs
 
@@ -37,11 +36,7 @@ test "the field book lists each report, and a longer rod after a shorter one ear
 
 test "a report of thousands of steps reads the same in the panel, the graph and the field book" {
   set_time_limit(120s)
-  tab = open_game(saved: Game {
-    firm: firm_with(:perch),
-    clock: test_start,
-    is_clerk_on_duty: false,
-  })
+  tab = open_firm(firm_with(:perch))
 
   // The half-chain rod finds 3,058,405 inches of The Teeth, where the chain found 2,455,116.
   expect tab.texts(css("#report dt"))[0] == "7,723 steps × 33 ft"

@@ -1,14 +1,9 @@
 import test_tabs { BrowserTab, css, role, wait }
-import ../helpers { figure, open_game, test_start }
+import ../helpers { figure, open_firm, open_game }
 import ../rules/firm { Firm }
 import ../rules/firms { complete, firm_of_twelve, firm_with }
-import ../rules/game { Game }
 
 with test_tabs
-
-fn open_off_duty(firm: Firm) -> BrowserTab {
-  open_game(saved: Game { firm, clock: test_start, is_clerk_on_duty: false })
-}
 
 // A new game, once The Teeth have paid for a second surveyor.
 fn open_with_two() -> BrowserTab {
@@ -58,7 +53,7 @@ test "a helper who comes and goes speeds up just the time between" {
 
 test "the time left goes by the party's pace, and any other time is for one surveyor" {
   set_time_limit(120s)
-  tab = open_off_duty(firm_with(:fathom))
+  tab = open_firm(firm_with(:fathom))
   other_row = figure(tab, "#row-gannet small")
   tab.click("Survey it")
   expect figure(tab, "#outlook") == "Expect about £1,501 in 1 hr 41 min."
@@ -80,7 +75,7 @@ test "the time left goes by the party's pace, and any other time is for one surv
 }
 
 test "a party's order of joining is kept through a reload" {
-  tab = open_off_duty(firm_with(:furlong))
+  tab = open_firm(firm_with(:furlong))
   for order in ["Send to The Teeth", "Send to Loch Dreich", "Help at The Teeth"] {
     tab.click(order)
   }
@@ -98,7 +93,7 @@ test "a party's order of joining is kept through a reload" {
 }
 
 test "a double click on Send doesn't also bring a helper, though one on Help brings two" {
-  tab = open_off_duty(firm_with(:furlong))
+  tab = open_firm(firm_with(:furlong))
   tab.double_click(css("#row-teeth .send"))
   expect figure(tab, "#row-teeth small") == "Mr Pym, step 0"
   tab.double_click(css("#row-teeth .send"))
@@ -110,7 +105,7 @@ test "two tabs share a party, and its survey is paid once" {
   var firm = Firm()
   complete(edit firm, :teeth, :mile)
   expect firm.buy(:surveyor)
-  (one, other) = (open_off_duty(firm), open_game())
+  (one, other) = (open_firm(firm), open_game())
   one.click("Send to Wreckers' Bight")
   other.click("Help at Wreckers' Bight")
   expect one.is_disabled("Add a helper")
@@ -122,7 +117,7 @@ test "two tabs share a party, and its survey is paid once" {
 
 // The first three hired are on The Teeth, and the other two on Gannet Cliffs.
 fn open_three_and_two() -> BrowserTab {
-  tab = open_off_duty(firm_with(:half_furlong))
+  tab = open_firm(firm_with(:half_furlong))
   tab.click("Send to The Teeth")
   for _ in 0..2 { tab.click("Add a helper") }
   tab.click("Send to Gannet Cliffs")
@@ -180,7 +175,7 @@ test "Carry on borrows too, and a rod that's been used gives no warning of it" {
 }
 
 test "a party can be made up and let go by keyboard" {
-  tab = open_off_duty(firm_with(:furlong))
+  tab = open_firm(firm_with(:furlong))
   tab.focus("Send to The Teeth")
   for _ in 0..2 { tab.press("enter") }
   expect figure(tab, "#row-teeth small") == "Mr Pym + 1, step 0"
@@ -206,7 +201,7 @@ test "the longest name at the head of twelve fits the list and the panel, on a p
   firm.recall(:loch)
   while firm.add_helper(:wreckers) {}
   _ = firm.work(180_000)
-  tab = open_off_duty(firm)
+  tab = open_firm(firm)
   expect figure(tab, "#row-wreckers small") == "Widow Tallow + 11, step 129,780"
   expect not tab.overflows_horizontally(css("#row-wreckers .about"))
   tab.resize(360, 740)

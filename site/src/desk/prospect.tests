@@ -1,11 +1,10 @@
 import json
-import test_tabs { BrowserTab, css, wait }
-import ../helpers { figure, open_game, test_start }
+import test_tabs { css, wait }
+import ../helpers { figure, open_firm }
 import ../rules/account { Account }
 import ../rules/firm { Firm }
-import ../rules/firms { complete, firm_back_at_marbles }
+import ../rules/firms { after_steps, complete, firm_back_at_marbles }
 import ../rules/forecast { forecast }
-import ../rules/game { Game }
 import ../rules/island { Stretch }
 import ../rules/plot { effort_per_step }
 import ../rules/survey { Report }
@@ -22,27 +21,18 @@ fn young_firm(also: [Stretch]) -> Firm {
   firm
 }
 
-// Opens the panel on a survey that has just taken so many steps.
-fn open_survey(take firm: Firm, stretch: Stretch, rod: Rod, steps: Int) -> BrowserTab {
-  if not firm.send(stretch, rod) { panic("nobody was sent") }
-  _ = firm.work(u32((steps * 60_000).ceil_div(firm.outfit.kit.pace)))
-  tab = open_game(saved: Game { firm, clock: test_start })
-  tab.click(stretch.title)
-  tab
-}
-
 test "a survey that's within its graph's guess gives the time that's left" with test_tabs {
   set_time_limit(120s)
   firm = firm_back_at_marbles()
   expect firm.plot(:marbles).account.record == 326_324 and firm.outfit.kit.pace == 120
-  tab = open_survey(firm, :marbles, :fathom, 4000)
+  tab = open_firm(after_steps(firm, :marbles, :fathom, 4000), at: :marbles)
   expect figure(tab, ".tally") == "4,000 steps × 6 ft = 4.55 mi so far"
   expect figure(tab, "#outlook") == "Expect about £22 in 7 min."
 }
 
 test "the step that outruns the graph swaps the time for the least pay" with test_tabs {
   set_time_limit(120s)
-  tab = open_survey(firm_back_at_marbles(), :marbles, :fathom, 4838)
+  tab = open_firm(after_steps(firm_back_at_marbles(), :marbles, :fathom, 4838), at: :marbles)
   expect figure(tab, "#row-marbles small") == "Mr Pym, step 4,838"
   expect figure(tab, "#outlook") == "Expect about £22 in 1 sec."
   wait(500ms)
@@ -53,7 +43,7 @@ test "the step that outruns the graph swaps the time for the least pay" with tes
 test "a recalled survey keeps its least pay, but only for its own rod" with test_tabs {
   set_time_limit(120s)
   firm = firm_back_at_marbles()
-  tab = open_survey(firm, :marbles, :fathom, 8010)
+  tab = open_firm(after_steps(firm, :marbles, :fathom, 8010), at: :marbles)
   expect figure(tab, ".tally") == "8,010 steps × 6 ft = 9.10 mi so far"
   expect figure(tab, "#outlook") == "{outrun} It will pay at least £260."
   expect figure(tab, "#purse") == words.money(firm.purse)
@@ -73,7 +63,7 @@ test "a recalled survey keeps its least pay, but only for its own rod" with test
 
 test "the least pay at the last step lacks only the final gap" with test_tabs {
   set_time_limit(120s)
-  tab = open_survey(firm_back_at_marbles(), :marbles, :fathom, 12_844)
+  tab = open_firm(after_steps(firm_back_at_marbles(), :marbles, :fathom, 12_844), at: :marbles)
   expect figure(tab, "#row-marbles small") == "Mr Pym, step 12,844"
   expect figure(tab, "#outlook") == "{outrun} It will pay at least £623."
   wait(1s)
@@ -82,7 +72,7 @@ test "the least pay at the last step lacks only the final gap" with test_tabs {
 }
 
 test "the least pay grows with each step" with test_tabs {
-  tab = open_survey(young_firm([:loch]), :loch, :half_mile, 15)
+  tab = open_firm(after_steps(young_firm([:loch]), :loch, :half_mile, 15), at: :loch)
   expect figure(tab, "#outlook") == "Expect about £16 in 1 sec."
   wait(750ms)
   expect figure(tab, "#row-loch small") == "Mr Pym, step 16"
@@ -98,7 +88,7 @@ test "a survey that has outrun its graph but not the record promises nothing" wi
   var firm = young_firm([])
   complete(edit firm, :wreckers, :half_mile)
   expect firm.plot(:wreckers).account.record == 735_968
-  tab = open_survey(firm, :wreckers, :mile, 10)
+  tab = open_firm(after_steps(firm, :wreckers, :mile, 10), at: :wreckers)
   expect figure(tab, "#row-wreckers small") == "Mr Pym, step 10"
   expect figure(tab, "#outlook") == outrun
   wait(750ms)
@@ -110,7 +100,7 @@ test "a survey that has outrun its graph but not the record promises nothing" wi
 
 test "a stretch with only the old chart's point has no guess to outrun" with test_tabs {
   // Nine miles is well past the old chart's 6.54.
-  tab = open_survey(Firm(), :teeth, :mile, 9)
+  tab = open_firm(after_steps(Firm(), :teeth, :mile, 9), at: :teeth)
   expect figure(tab, ".tally") == "9 steps × 1 mi = 9.00 mi so far"
   expect tab.count(css("#outlook")) == 0
   tab.click("Recall")

@@ -1,5 +1,5 @@
 import test_tabs { css, wait }
-import ../helpers { figure, open_game, test_start }
+import ../helpers { figure, open_firm, open_game, test_start }
 import ../rules/firms { complete, firm_with, survey_all }
 import ../rules/game { Game }
 
@@ -10,7 +10,7 @@ test "the list and the panel give their times at the firm's own pace" {
   set_time_limit(180s)
   firm = firm_with(:foot)
   expect firm.outfit.kit.pace == 3600
-  tab = open_game(saved: Game { firm, clock: test_start, is_clerk_on_duty: false })
+  tab = open_firm(firm)
   expect tab.texts(css(".stretches small")) == [
     "About £2,760 in 3 hr 31 min",
     "About £745 in 74 min",

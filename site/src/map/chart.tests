@@ -1,5 +1,5 @@
 import test_tabs { BrowserTab, TestColor, css, open_blank_tab, wait }
-import ../helpers { figure, open_game, open_on_phone }
+import ../helpers { figure, open_game, press_at }
 
 with test_tabs
 
@@ -72,18 +72,18 @@ test "the chart doesn't follow the mouse after a right click" {
   expect colors_across(tab) == before
 }
 
-// Taps at a position on the page, and returns the name of the stretch that's then selected.
-fn tap_page(tab: BrowserTab, x: F64, y: F64) -> Text {
-  box = tab.bounding_box(css("canvas"))
-  tab.finger_down(css("canvas"), x - box.x, y - box.y)
-  tab.finger_up()
-  figure(tab, "li.selected strong")
-}
-
 test "on a phone, a tap on a shore selects it though another's name is near" {
-  tab = open_on_phone(390, 664)
-  expect tap_page(tab, 137.0, 348.0) == "Devil's Stair"
-  expect tap_page(tab, 296.0, 265.0) == "Long Strand"
-  expect tap_page(tab, 197.0, 183.0) == "Loch Dreich"
-  expect tap_page(tab, 20.0, 250.0) == "Loch Dreich"
+  tab = open_game(touch_screen: (390, 664))
+  chart = tab.bounding_box(css("canvas"))
+
+  // These are positions on the page. The last is open sea.
+  for (x, y, title) in [
+    (137.0, 348.0, "Devil's Stair"),
+    (296.0, 265.0, "Long Strand"),
+    (197.0, 183.0, "Loch Dreich"),
+    (20.0, 250.0, "Loch Dreich"),
+  ] {
+    press_at(tab, css("canvas"), Point { x: x - chart.x, y: y - chart.y }, by_finger: true)
+    expect figure(tab, "li.selected strong") == title
+  }
 }

@@ -1,7 +1,6 @@
 import test_tabs { BrowserTab, TestColor, css, wait }
-import ../helpers { figure, open_game, test_start }
-import ../rules/firms { firm_of_twelve, firm_with }
-import ../rules/game { Game }
+import ../helpers { figure, open_firm, open_game, press_at, test_start }
+import ../rules/firms { firm_of_twelve, firm_with, off_duty }
 import ../rules/rods { Rod }
 import ../rules/shore { Corner, last_mark }
 import ../rules/survey { Walk }
@@ -47,32 +46,21 @@ test "the steps taken so far are drawn in red, over the old chart's in blue" {
   expect is_blue(color_of_step(tab, :teeth, :league, 2))
 }
 
-fn click_at(tab: BrowserTab, pixel: Point) {
-  tab.point_at(css("canvas"), pixel.x, pixel.y)
-  tab.pointer_down()
-  tab.pointer_up()
-}
-
 test "a click on a shore or a name selects its stretch, and a click on open sea doesn't" {
   tab = open_game()
   tab.click("Rattle Bank")
   wait(1s)
   (teeth, framed) = (Stretch.teeth.shore(), camera_on(tab, :rattle))
-  click_at(tab, framed.to_screen(teeth.outline(teeth.bounds(), 20_000.0)[2].point))
+  press_at(tab, css("canvas"), framed.to_screen(teeth.outline(teeth.bounds(), 20_000.0)[2].point))
   expect figure(tab, "h2") == "The Teeth"
-  click_at(tab, Point { x: 20.0, y: 400.0 })
+  press_at(tab, css("canvas"), Point { x: 20.0, y: 400.0 })
   expect figure(tab, "h2") == "The Teeth"
-  click_at(tab, framed.to_screen(Point { x: -7.4, y: 4.8 }.times(63_360.0)))
+  press_at(tab, css("canvas"), framed.to_screen(Point { x: -7.4, y: 4.8 }.times(63_360.0)))
   expect figure(tab, "h2") == "Rattle Bank"
 }
 
 test "with a short rod the camera keeps the surveyor in the middle, until it's moved by hand" {
-  tab = open_game(saved: Game {
-    firm: firm_with(:chain),
-    clock: test_start,
-    is_clerk_on_duty: false,
-  })
-
+  tab = open_firm(firm_with(:chain))
   canvas = css("canvas")
   box = tab.bounding_box(canvas)
   (x, y) = (box.width / 2.0, box.height / 2.0 - 11.0)
@@ -131,7 +119,7 @@ fn sample(corners: [Corner], count: Int) -> List<Point> {
 
 test "far into a short rod's survey, its pegs are drawn on the shore, and so is what lies ahead" {
   set_time_limit(120s)
-  var game = Game { firm: firm_with(:fathom), clock: test_start, is_clerk_on_duty: false }
+  var game = off_duty(firm_with(:fathom), test_start)
   expect game.firm.send(:gannet, :fathom)
   _ = game.firm.work(600_000)
   tab = open_game(saved: game)
@@ -192,7 +180,7 @@ fn is_clear_of_surveyor(seen_by: Camera, point: Point) -> Bool {
 
 test "steps that are too small to see redden the shore behind the last peg, and none ahead" {
   set_time_limit(120s)
-  var game = Game { firm: firm_with(:chain), clock: test_start, is_clerk_on_duty: false }
+  var game = off_duty(firm_with(:chain), test_start)
   expect game.firm.send(:gannet, :chain)
   _ = game.firm.work(60_000)
   game.firm.recall(:gannet)
@@ -216,9 +204,7 @@ test "steps that are too small to see redden the shore behind the last peg, and 
 
 test "a finished survey is red to its end, from afar and from close enough to see its steps" {
   set_time_limit(120s)
-  game = Game { firm: firm_with(:fathom), clock: test_start, is_clerk_on_duty: false }
-  tab = open_game(saved: game)
-  tab.click("Gannet Cliffs")
+  tab = open_firm(firm_with(:fathom), at: :gannet)
   wait(1s)
   (shore, framed) = (Stretch.gannet.shore(), camera_on(tab, :gannet))
   for point in sample(shore.outline(shore.bounds(), 10_000.0)[1..].list(), 20) {

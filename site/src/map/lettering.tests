@@ -1,7 +1,6 @@
 import test_tabs { BoundingBox, BrowserTab, css, wait }
-import ../helpers { figure, open_on_phone, test_start }
-import ../rules/firms { firm_with }
-import ../rules/game { Game }
+import ../helpers { figure, open_game, press_at, test_start }
+import ../rules/firms { firm_with, off_duty }
 import ../rules/rods { Rod }
 import ./coast { may_select }
 import ./lens { camera_on }
@@ -18,16 +17,11 @@ fn room_for(tab: BrowserTab, camera: Camera, stretch: Stretch) -> BoundingBox {
   BoundingBox { x, y: chart.y + middle.y - height / 2.0, width, height }
 }
 
-fn selected(tab: BrowserTab) -> Stretch {
+// Returns the stretch that's then selected.
+fn select_at(tab: BrowserTab, pixel: Point) -> Stretch {
+  press_at(tab, css("canvas"), pixel)
   title = figure(tab, "li.selected strong")
   Stretch.all.first_where(it => it.title == title) else panic("nothing is selected")
-}
-
-fn tap(tab: BrowserTab, pixel: Point) -> Stretch {
-  tab.point_at(css("canvas"), pixel.x, pixel.y)
-  tab.pointer_down()
-  tab.pointer_up()
-  selected(tab)
 }
 
 // Corners of every stretch's shore in turn, so that each tap has to change what's selected.
@@ -49,7 +43,7 @@ test "at any size, a tap on a shore or near it, clear of the names, selects the 
     each((390, 664, none), (360, 640, none), (1366, 657, none), (360, 640, some(Stretch.stair)))
 
   reach = each(0.0, 20.0)
-  tab = open_on_phone(width, height)
+  tab = open_game(touch_screen: (width, height))
   if watched is some(stretch) { tab.click(stretch.title) }
   wait(250ms)
   (camera, chart) = (camera_on(tab, watched), tab.bounding_box(css("canvas")))
@@ -62,7 +56,7 @@ test "at any size, a tap on a shore or near it, clear of the names, selects the 
     pixel = on_shore.plus(Point { x: turn.cos(), y: turn.sin() }.times(reach))
     spot = BoundingBox { x: chart.x + pixel.x, y: chart.y + pixel.y, width: 0.1, height: 0.1 }
     if not camera.shows(pixel, margin: -2.0) or obstacles.any(it => it.overlaps(spot)) { continue }
-    expect may_select(camera, pixel, tap(tab, pixel))
+    expect may_select(camera, pixel, select_at(tab, pixel))
     taps += 1
   }
 
@@ -70,11 +64,11 @@ test "at any size, a tap on a shore or near it, clear of the names, selects the 
 }
 
 test "with no shore near, a tap just beside a name selects it, and one further off doesn't" {
-  tab = open_on_phone(1920, 1200)
+  tab = open_game(touch_screen: (1920, 1200))
   name = name_pixel(:saltings, camera_on(tab, none))
-  expect tap(tab, name.plus(Point { x: 0.0, y: 40.0 })) == :teeth
-  expect tap(tab, name.plus(Point { x: 90.0, y: 0.0 })) == :teeth
-  expect tap(tab, name.plus(Point { x: 0.0, y: 13.0 })) == :saltings
+  expect select_at(tab, name.plus(Point { x: 0.0, y: 40.0 })) == :teeth
+  expect select_at(tab, name.plus(Point { x: 90.0, y: 0.0 })) == :teeth
+  expect select_at(tab, name.plus(Point { x: 0.0, y: 13.0 })) == :saltings
 }
 
 // The bar, and the length that's written over it.
@@ -102,8 +96,7 @@ test "on a phone, the names are clear of each other and of all that's over the c
   var firm = firm_with(rod)
   expect firm.send(:teeth, rod)
   firm.recall(:teeth)
-  game = Game { firm, clock: test_start, is_clerk_on_duty: false }
-  tab = open_on_phone(width, height, saved: game)
+  tab = open_game(saved: off_duty(firm, test_start), touch_screen: (width, height))
   (camera, chart) = (camera_on(tab, none), tab.bounding_box(css("canvas")))
   expect tab.count(css(".legend li")) == 2
   var taken = scale_bar_boxes(chart, camera)

@@ -1,5 +1,5 @@
 import test_tabs { BrowserTab, TestColor, css, wait }
-import ../helpers { open_game, test_start }
+import ../helpers { open_firm, open_game, test_start }
 import ../rules/firms { firm_of_twelve, firm_with }
 import ../rules/game { Game }
 
@@ -19,12 +19,7 @@ fn wearer(color: TestColor) -> Surveyor? {
 
 test "each member of a party is drawn in a place of their own" {
   set_time_limit(120s)
-  tab = open_game(saved: Game {
-    firm: firm_with(:fathom),
-    clock: test_start,
-    is_clerk_on_duty: false,
-  })
-
+  tab = open_firm(firm_with(:fathom))
   tab.click("Survey it")
   for _ in 0..7 { tab.click("Add a helper") }
   wait(250ms)

@@ -1,6 +1,20 @@
+// Firms at various stages of a game, for the tests of the rules and of the page.
 import ./firm { Firm }
+import ./game { Game }
 import ./island { Stretch }
 import ./rods { Rod }
+
+// A game in which nobody is sent anywhere unless the test says so.
+pub fn off_duty(firm: Firm, clock: SafeInt) -> Game {
+  Game { firm, clock, is_clerk_on_duty: false }
+}
+
+// The firm once it has sent one surveyor, who has just taken so many steps.
+pub fn after_steps(take firm: Firm, stretch: Stretch, rod: Rod, steps: Int) -> Firm {
+  expect firm.send(stretch, rod)
+  expect firm.work(u32((steps * 60_000).ceil_div(firm.outfit.kit.pace))).is_empty()
+  firm
+}
 
 // Makes one whole survey.
 pub fn complete(edit firm: Firm, stretch: Stretch, rod: Rod) {

@@ -1,4 +1,4 @@
-import ./firms { complete, firm_with, firm_with_four_left }
+import ./firms { complete, firm_with, firm_with_four_left, off_duty }
 import ./island { Stretch }
 
 const with_clerk = firm_with(:furlong)
@@ -37,8 +37,8 @@ test "the clerk leaves a recalled survey alone" {
 }
 
 test "nobody is sent without a clerk on duty" {
-  var off_duty = Game { firm: with_clerk, is_clerk_on_duty: false }, unhired = Game { firm: Firm() }
-  expect off_duty.run_until(3_600_000).is_empty() and unhired.run_until(3_600_000).is_empty()
+  var stood_down = off_duty(with_clerk, 0), unhired = Game { firm: Firm() }
+  expect stood_down.run_until(3_600_000).is_empty() and unhired.run_until(3_600_000).is_empty()
 }
 
 test "work goes on after the clock is set back" {

@@ -4,7 +4,7 @@ import ./almanac
 import ./audit
 import ./catalogue { Surveyor }
 import ./firm { Payment }
-import ./firms { firm_with }
+import ./firms { firm_with, off_duty }
 import ./game { Game }
 import ./island { Stretch }
 
@@ -134,7 +134,7 @@ fn expect_alike(game: Game, model: Model, payments: [Payment]) {
 
 test "parties agree with the model, watched or not" (orders: List<Order>, is_watched: Bool) {
   set_time_limit(120s)
-  var game = Game { firm: firm_of_five, is_clerk_on_duty: false }, payments = List<Payment>()
+  var game = off_duty(firm_of_five, 0), payments = List<Payment>()
   var model = Model { shores: Stretch.all.map(_ => Shore {}) }
   for order in orders {
     match order {
