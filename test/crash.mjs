@@ -37,7 +37,8 @@ async function draw(browser) {
   await tab.shows("#idle, #purse", "1 of 1", "£222 18s 5½d")
 }
 
-// The last release wrote this, when The Teeth had been surveyed and Miss Anning hired.
+// This is from the release that could draw pay, but kept no spare. The Teeth have been surveyed,
+// and Miss Anning hired.
 async function store_earlier_save(browser) {
   const save = readFileSync(new URL("save_before_spares.json", import.meta.url), "utf8")
   const blank = await browser.open({ path: "/blank" })

@@ -1,6 +1,7 @@
 import test_tabs { BrowserTab, css, role, wait }
 import ../helpers { figure, open_firm, open_game }
 import ../rules/firms { after_steps, firm_back_at_marbles, firm_that_drew, firm_with }
+import ../rules/saves { save_before_drawing }
 
 with test_tabs
 
@@ -114,9 +115,6 @@ test "under a penny can't be drawn, and a draw brings its odd farthings" {
   expect figure(tab, "#drawn") == "9¾d drawn so far."
   expect figure(tab, "#purse") == words.money(firm.purse + 39)
 }
-
-// The last version wrote this, with a foot survey of Wreckers' Bight recalled at step 604,800.
-const save_before_drawing: Str = embed "../rules/save_before_drawing.json"
 
 fn open_old_save() -> BrowserTab {
   tab = open_game()

@@ -1,35 +1,15 @@
-import ./catalogue { Ware }
 import ./firm { Firm }
 import ./firms { complete, firm_that_drew, firm_with }
+import ./moves { Move, play }
 import ./rods { Rod }
+import ./saves { save_before_drawing, save_before_parties }
 
 const busy = Game { firm: firm_with(:furlong) }
 
-type Order =
-  | send(Stretch, Rod)
-  | help(Stretch)
-  | release(Stretch)
-  | recall(Stretch)
-  | draw(Stretch)
-  | buy(Ware)
-  | wait(u16)
-
-test "whatever has been played, its save is read back as it was" (
-  is_new: Bool,
-  orders: List<Order>,
-) {
+test "whatever has been played, its save is read back as it was" (is_new: Bool, moves: List<Move>) {
   var game = if is_new { Game { firm: Firm() } } else { busy }
-  for order in orders {
-    match order {
-      :send(stretch, rod) => _ = game.firm.send(stretch, rod)
-      :help(stretch) => _ = game.firm.add_helper(stretch)
-      :release(stretch) => game.firm.release_helper(stretch)
-      :recall(stretch) => game.firm.recall(stretch)
-      :draw(stretch) => _ = game.firm.draw(stretch)
-      :buy(ware) => _ = game.firm.buy(ware)
-      :wait(milliseconds) => _ = game.run_until(game.clock + Int(milliseconds))
-    }
-
+  for move in moves {
+    play(edit game, move)
     expect read_game(json.encode(game)) == game
   }
 }
@@ -112,9 +92,6 @@ test "what was drawn on a survey that's been given up is read back" {
 
 expect read_game("") is none and read_game(`{}`) is none
 
-// The last version wrote this, with two surveyors out and Devil's Stair recalled.
-const save_before_parties: Str = embed "save_before_parties.json"
-
 test "a game from before there were parties loads, with whoever is out leading a party of one" {
   game = read_game(save_before_parties) else panic("it was refused")
   expect game.firm.plot(:loch).party() == [:pym] and game.firm.plot(:gannet).party() == [:anning]
@@ -129,9 +106,6 @@ test "a game from before there were parties loads, with whoever is out leading a
   expect firm.send(:gannet, :mile) and firm.work(1500).is_empty()
   expect game.firm == firm
 }
-
-// The last version wrote this, with only Wreckers' Bight left for the foot rod, and that recalled.
-const save_before_drawing: Str = embed "save_before_drawing.json"
 
 test "a game from before pay could be drawn loads with nothing drawn" {
   var game = read_game(save_before_drawing) else panic("it was refused")

@@ -1,6 +1,7 @@
 import ./audit { read_game }
-import ./firms { complete, firm_of_twelve, firm_that_drew, firm_with, survey_all }
+import ./firms { complete, firm_of_five, firm_of_twelve, firm_that_drew, survey_all }
 import ./game { Game }
+import ./moves { Move, play }
 import ./survey { Report, measure }
 
 test "a new firm has one surveyor, a mile rod and no money" {
@@ -61,9 +62,6 @@ test "a firm that buys everything on sale can still afford each next rod" {
 
   expect Ware.all.all(ware => firm.outfit.offer(ware) is none)
 }
-
-// It has five surveyors, and hasn't used its rod.
-const firm_of_five = firm_with(:half_furlong)
 
 test "a party's pace changes with its size, and no part of a step is lost" {
   var firm = firm_of_five
@@ -145,30 +143,10 @@ test "what was drawn on a survey that's given up comes out of the next pay, and 
   expect firm.purse == purse + 9470 and firm.drawn() == 0
 }
 
-type Order =
-  | send(Stretch)
-  | help(Stretch)
-  | release(Stretch)
-  | recall(Stretch)
-  | draw(Stretch)
-  | buy(Ware)
-  | wait(u16)
-
-test "whatever is ordered, each report is the stretch's true measure" (orders: List<Order>) {
-  var firm = Firm()
-  for order in orders {
-    match order {
-      :send(stretch) => _ = firm.send(stretch, firm.outfit.rod)
-      :help(stretch) => _ = firm.add_helper(stretch)
-      :release(stretch) => firm.release_helper(stretch)
-      :recall(stretch) => firm.recall(stretch)
-      :draw(stretch) => _ = firm.draw(stretch)
-      :buy(ware) => _ = firm.buy(ware)
-      :wait(milliseconds) => _ = firm.work(milliseconds)
-    }
-  }
-
-  for plot in firm.plots {
+test "whatever is ordered, each report is the stretch's true measure" (moves: List<Move>) {
+  var game = Game { firm: Firm() }
+  for move in moves { play(edit game, move) }
+  for plot in game.firm.plots {
     for entry in plot.account.entries {
       expect entry.report == measure(plot.stretch.shore(), entry.report.rod)
     }

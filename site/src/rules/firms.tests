@@ -41,6 +41,9 @@ pub fn firm_with(rod: Rod) -> Firm {
   firm
 }
 
+// It has five surveyors, who each take 120 steps a minute, and it hasn't used its rod.
+pub const firm_of_five = firm_with(:half_furlong)
+
 // Eight are idle. Three crags and cliffs are left for the fathom rod, and a fourth was recalled.
 pub fn firm_with_four_left() -> Firm {
   var firm = firm_with(:fathom)

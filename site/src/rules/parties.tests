@@ -4,12 +4,11 @@ import ./almanac
 import ./audit
 import ./catalogue { Surveyor }
 import ./firm { Payment }
-import ./firms { firm_with, off_duty }
+import ./firms { firm_of_five, off_duty }
 import ./game { Game }
 import ./island { Stretch }
 
-// It has five surveyors, who each take 120 steps a minute, and it hasn't used its rod.
-const firm_of_five = firm_with(:half_furlong)
+// The model is of `firm_of_five`.
 const staff = [Surveyor.pym, :anning, :okoro, :fry, :lal]
 const milliseconds_a_step = 500
 
