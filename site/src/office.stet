@@ -2,6 +2,7 @@
 import storage
 import widgets/toasts
 import ./attention { Attention }
+import ./news
 import ./rules/audit
 import ./rules/catalogue { Ware }
 import ./rules/firm { Firm, Payment }
@@ -9,7 +10,6 @@ import ./rules/game { Game }
 import ./rules/island { Stretch }
 import ./rules/rods { Rod }
 import ./spare { Spare }
-import ./words
 
 // After time away there may be millions of steps to work through, so they're spread over frames.
 const steps_per_frame = 6000
@@ -42,10 +42,6 @@ var back_pay: List<Payment>? = none
 pub live firm = @game.firm
 pub live is_clerk_on_duty = @game.is_clerk_on_duty
 pub live is_catching_up = @back_pay is not none
-pub var selected = Stretch.teeth
-
-// The pay that has just come in for each stretch, while the player was watching.
-pub var windfalls = Map<Stretch, Payment>()
 
 fn now() -> SafeInt {
   SafeInt.of(Clock.now().ms()) else panic("the clock is out of range")
@@ -136,28 +132,10 @@ fn work() {
   if edit @back_pay is some(earlier) {
     earlier.extend(payments)
   } else {
-    for payment in payments { announce(payment) }
+    for payment in payments { news.announce(payment) }
   }
 
-  if @game.clock == time and @back_pay.take() is some(all) { welcome_back(all) }
-}
-
-// A windfall lasts as long as its animation in stretches.css.
-action announce(payment: Payment) {
-  overlap if running
-
-  @windfalls[payment.stretch] = payment
-  await sleep(3s)
-  @windfalls.retain((_, shown) => shown != payment)
-}
-
-fn welcome_back(payments: [Payment]) {
-  if payments.is_empty() { return }
-  pay = words.money(payments.sum(payment => payment.rest))
-  toasts.show(
-    "While you were away, {payments.size.with_noun("survey")} brought in {pay}.",
-    duration: 10s,
-  )
+  if @game.clock == time and @back_pay.take() is some(all) { news.welcome_back(all) }
 }
 
 // If the save has been removed, the game in hand is all that there is.
@@ -183,8 +161,6 @@ fn save_order() {
   save()
   if not @saved.has_failed { spare.keep() }
 }
-
-pub fn select(stretch: Stretch) { @selected = stretch }
 
 pub fn send(stretch: Stretch, rod: Rod) -> Bool {
   is_sent = @game.firm.send(stretch, rod)
@@ -221,7 +197,6 @@ pub fn set_clerk_on_duty(is_on_duty: Bool) {
 
 pub fn start_afresh() {
   take_up(Game { firm: Firm(), clock: now() })
-  @windfalls.clear()
-  @selected = :teeth
+  news.clear_windfalls()
   save_order()
 }

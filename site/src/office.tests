@@ -3,6 +3,7 @@ import test_tabs { BrowserTab, becomes_true, css, wait }
 import ./attention { Attention }
 import ./helpers { figure, open_game, test_start }
 import ./rules/firms { firm_with, firm_with_four_left, off_duty }
+import ./words
 
 with test_tabs
 
@@ -97,6 +98,16 @@ test "starting afresh asks first" {
   tab.reload()
   wait(1s)
   expect figure(tab, "#purse") == "£0" and figure(tab, "#coast") == "56.86 mi"
+}
+
+test "starting afresh goes back to The Teeth, and shows no pay of the old firm's" {
+  tab = open_game()
+  tab.click("Send to Long Strand")
+  wait(4s)
+  expect tab.count(css(".windfall")) == 1 and figure(tab, "h2") == "Long Strand"
+  tab.click("Start afresh")
+  tab.click("Wind up the firm")
+  expect tab.count(css(".windfall")) == 0 and figure(tab, "h2") == "The Teeth"
 }
 
 test "play goes on when nothing can be saved" {

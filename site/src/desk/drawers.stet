@@ -2,6 +2,7 @@
 import widgets/tabs
 import ../office
 import ../rules/catalogue { Ware }
+import ../selection
 import ./panel { Panel }
 import ./shop { Shop }
 import ./stretches { StretchList }
@@ -53,7 +54,7 @@ fn title(drawer: Drawer) -> Text {
   affordable = Ware.all.count(ware => office.firm.can_buy(ware))
   match drawer {
     :stretches => "All shores"
-    :selected => office.selected.title
+    :selected => selection.stretch.title
     :shop => if affordable > 0 { "Shop ({affordable})" } else { "Shop" }
   }
 }

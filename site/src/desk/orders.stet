@@ -5,9 +5,10 @@ import ../office
 import ../rules/island { Stretch }
 import ../rules/plot { Plot }
 import ../rules/rods { Rod }
+import ../selection
 
 pub fn visit(stretch: Stretch) {
-  office.select(stretch)
+  selection.select(stretch)
   lens.look_at(:stretch(stretch))
 }
 
@@ -31,6 +32,7 @@ pub action start_afresh() {
     is_destructive: true,
   ) {
     office.start_afresh()
+    selection.reset()
     lens.look_at(:whole_island)
   }
 }

@@ -4,6 +4,7 @@ import ../office
 import ../rules/account { Entry }
 import ../rules/plot { Job, Plot }
 import ../rules/rods { Rod }
+import ../selection
 import ../words
 import ./drawing { Drawing }
 import ./graph { Graph }
@@ -12,19 +13,19 @@ import ./party { Borrowing, Party }
 import ./prospect { prospect }
 
 pub view Panel() {
-  live plot = office.firm.plot(office.selected)
+  live plot = office.firm.plot(selection.stretch)
 
   <section class="panel" aria-label="Selected stretch" tabindex="-1">
     <hgroup>
-      <h2>{office.selected.title}</h2>
-      <p>{lore.pilot_note(office.selected)}</p>
+      <h2>{selection.stretch.title}</h2>
+      <p>{lore.pilot_note(selection.stretch)}</p>
     </hgroup>
     <Graph account={@plot.account}/>
     if @plot.job is some(job) and job.party.first() is some(leader) {
       <UnderWay plot={@plot} job={job} who={leader.title}/>
     } else {
       // The choice of rod starts over when there's reason to think again.
-      <NextSurvey key={"{office.selected.name} {office.firm.outfit.rod.name}"} plot={@plot}/>
+      <NextSurvey key={"{selection.stretch.name} {office.firm.outfit.rod.name}"} plot={@plot}/>
     }
     if @plot.account.entries.last() is some(entry) {
       <LatestReport entry={entry} record={@plot.account.record}/>

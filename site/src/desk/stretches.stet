@@ -1,10 +1,12 @@
 // The list of stretches, for comparing them and sending people out quickly.
+import ../news
 import ../office
 import ../rules/catalogue { Outfit }
 import ../rules/firm { Firm }
 import ../rules/forecast { forecast }
 import ../rules/island { Stretch }
 import ../rules/plot { Plot }
+import ../selection
 import ../words
 import ./graph { Sparkline }
 import ./orders
@@ -47,11 +49,11 @@ view StretchRow(plot: Plot) {
     }
   }
 
-  <li id="row-{@stretch.name}" class.selected={office.selected == @stretch}>
+  <li id="row-{@stretch.name}" class.selected={selection.stretch == @stretch}>
     <button
       class="plain about"
       aria-label={@stretch.title}
-      aria-pressed={office.selected == @stretch}
+      aria-pressed={selection.stretch == @stretch}
       on.click={orders.visit(@stretch)}
     >
       <span class="trend"><Sparkline account={plot.account}/></span>
@@ -62,7 +64,7 @@ view StretchRow(plot: Plot) {
     if plot.job is some(job) {
       <div class="progress" style.width="{100.0 * job.progress()}%"></div>
     }
-    if office.windfalls.get(@stretch) is some(payment) {
+    if news.windfalls.get(@stretch) is some(payment) {
       <span class="windfall" key={payment.entry.report.rod}>"+{words.money(payment.rest)}"</span>
     }
     <button

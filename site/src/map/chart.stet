@@ -6,6 +6,7 @@ import ../office
 import ../rules/geometry { Point }
 import ../rules/island { Stretch }
 import ../rules/plot { Plot }
+import ../selection
 import ./backdrop { Backdrop }
 import ./camera { closest_scale, widest_scale }
 import ./ink
@@ -34,7 +35,7 @@ pub view Chart() {
       on.wheel.prevent={lens.follow(gestures.wheel(event, always_zooms: true))}
       on.keydown={press_key(event)}
     ></canvas>
-    <Legend plot={office.firm.plot(office.selected)}/>
+    <Legend plot={office.firm.plot(selection.stretch)}/>
     <Buttons
       can_zoom_in={lens.camera.scale < closest_scale}
       can_zoom_out={lens.camera.scale > widest_scale}
@@ -59,13 +60,13 @@ view Legend(plot: Plot) {
 }
 
 fn choose_at(pixel: Point) {
-  if stretch_at(pixel) is some(chosen) { office.select(chosen) }
+  if stretch_at(pixel) is some(chosen) { selection.select(chosen) }
 }
 
 // A name's lettering comes first, then the nearest shore, and only then the space beside a name.
 fn stretch_at(pixel: Point) -> Stretch? {
   pen = try document.create_element("canvas").get_context("2d")
-  (named, distance) = lettering.nearest_name(pen, lens.camera, office.selected, pixel)
+  (named, distance) = lettering.nearest_name(pen, lens.camera, selection.stretch, pixel)
   if distance == 0.0 { return named }
   if coast.stretch_near(lens.camera, pixel, 30.0) is some(shore) { return shore }
   if distance <= 8.0 or lettering.is_in_clearing(named, lens.camera, pixel) { named } else { none }
@@ -95,10 +96,10 @@ fn draw(canvas: HTMLCanvasElement, edit backdrop: Backdrop, edit trails: Trails)
   pen = ink.fresh_pen(canvas, camera.width, camera.height, density) else return
   backdrop.draw(pen, camera, density)
   for plot in office.firm.plots {
-    surveys.paint(pen, camera, plot, plot.stretch == office.selected, edit trails)
+    surveys.paint(pen, camera, plot, plot.stretch == selection.stretch, edit trails)
   }
 
-  lettering.paint_names(pen, camera, office.selected)
+  lettering.paint_names(pen, camera, selection.stretch)
   for plot in office.firm.plots {
     if plot.job is some(job) { surveyor.paint(pen, camera, plot.stretch, job) }
   }

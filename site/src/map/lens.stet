@@ -5,6 +5,7 @@ import ../rules/firm { Firm }
 import ../rules/geometry { Point }
 import ../rules/island { Stretch }
 import ../rules/plot { Plot }
+import ../selection
 import ./camera { Camera, Shot, closest_scale, widest_scale }
 import ./coast
 import ./stride { Stride }
@@ -110,7 +111,7 @@ pub fn zoom(growth: F64) {
   // A press that comes during a zoom goes on from where that was heading.
   var from = copy @camera
   if @subject is :spot(shot) { from.jump(shot) }
-  center = if growth > 1.0 { coast.nearest_shore(from, office.selected) } else { from.center }
+  center = if growth > 1.0 { coast.nearest_shore(from, selection.stretch) } else { from.center }
   scale = (from.scale * growth * growth).clamp(widest_scale, closest_scale)
   @subject = :spot(Shot { center, scale })
 }
