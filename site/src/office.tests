@@ -2,6 +2,7 @@ import json
 import test_tabs { BrowserTab, becomes_true, css, wait }
 import ./attention { Attention }
 import ./helpers { figure, open_game, test_start }
+import ./rules/audit
 import ./rules/firms { firm_with, firm_with_four_left, off_duty }
 import ./words
 

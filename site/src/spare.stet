@@ -7,7 +7,6 @@
 import browser
 import json { Json }
 
-pub const save_key = "game"
 const spare_key = "game.spare"
 const note_key = "game.stamp"
 
@@ -21,11 +20,8 @@ fn noted_stamp() -> SafeInt? { SafeInt.of(try (try Storage.get(:local, note_key)
 // Returns false if there was no room for the note.
 pub fn note(stamp: SafeInt) -> Bool { Storage.set(:local, note_key, "{stamp}") }
 
-// Copies the save as it stands.
-pub action keep() {
+pub action keep(save: Text) {
   overlap if running
-
-  save = Storage.get(:local, save_key) else return
 
   // The time puts this after a spare that couldn't be looked at, and the note puts it after the
   // last one if the clock has been set back.
