@@ -1,10 +1,7 @@
 // The game in hand, and the clock and the orders that change it.
 import ./news
-import ./rules/catalogue { Ware }
 import ./rules/firm { Firm, Payment }
 import ./rules/game { Game }
-import ./rules/island { Stretch }
-import ./rules/rods { Rod }
 import ./saving
 
 // After time away there may be millions of steps to work through, so they're spread over frames.
@@ -60,32 +57,12 @@ fn take_up(take other: Game) {
   @back_pay = none
 }
 
-pub fn send(stretch: Stretch, rod: Rod) -> Bool {
-  is_sent = @game.firm.send(stretch, rod)
+// Every order is saved, even one that the firm refuses. That does no harm, and the desk disables
+// any button whose order would be refused.
+pub fn give_order<R: Owned>(order: fn(edit Firm) -> R) -> R {
+  answer = order(edit @game.firm)
   @saved.save_order(@game)
-  is_sent
-}
-
-pub fn add_helper(stretch: Stretch) {
-  if @game.firm.add_helper(stretch) { @saved.save_order(@game) }
-}
-
-pub fn release_helper(stretch: Stretch) {
-  @game.firm.release_helper(stretch)
-  @saved.save_order(@game)
-}
-
-pub fn recall(stretch: Stretch) {
-  @game.firm.recall(stretch)
-  @saved.save_order(@game)
-}
-
-pub fn draw(stretch: Stretch) {
-  if @game.firm.draw(stretch) { @saved.save_order(@game) }
-}
-
-pub fn buy(ware: Ware) {
-  if @game.firm.buy(ware) { @saved.save_order(@game) }
+  answer
 }
 
 pub fn set_clerk_on_duty(is_on_duty: Bool) {

@@ -1,8 +1,8 @@
 // Drawing the pay that a survey has already earned.
-import ../office
 import ../rules/plot { Plot }
 import ../rules/rods { Rod }
 import ../words
+import ./orders
 
 // `rod` is the one that's at work, or else the one that's chosen.
 pub view Drawing(plot: Plot, rod: Rod) {
@@ -10,9 +10,7 @@ pub view Drawing(plot: Plot, rod: Rod) {
   live sum = plot.drawable()
 
   fn press(click_count: Int) {
-    // A double click draws once, and one that began on another button draws nothing.
-    if click_count > 1 { return }
-    office.draw(plot.stretch)
+    orders.draw(plot.stretch, click_count)
 
     // A disabled button loses the keyboard's focus, so its row holds that until there's more to
     // draw.

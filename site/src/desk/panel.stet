@@ -54,7 +54,7 @@ view UnderWay(plot: Plot, job: Job, who: Str) {
     <Drawing plot={plot} rod={@rod}/>
     <div class="row">
       <button class="small" on.click={orders.visit(plot.stretch)}>"Watch"</button>
-      <button class="small" on.click={office.recall(plot.stretch)}>"Recall"</button>
+      <button class="small" on.click={orders.recall(plot.stretch)}>"Recall"</button>
     </div>
     <Party plot={plot}/>
   </div>

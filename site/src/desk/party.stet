@@ -3,6 +3,7 @@ import ../office
 import ../rules/island { Stretch }
 import ../rules/plot { Plot }
 import ../words
+import ./orders
 
 pub view Party(plot: Plot) {
   live stretch = plot.stretch
@@ -14,14 +15,14 @@ pub view Party(plot: Plot) {
     <button
       class="small"
       disabled={not office.firm.can_help(@stretch)}
-      on.click={office.add_helper(@stretch)}
+      on.click={orders.add_helper(@stretch)}
     >
       "Add a helper"
     </button>
     <button
       class="small"
       disabled={not plot.has_helper()}
-      on.click={office.release_helper(@stretch)}
+      on.click={orders.release_helper(@stretch)}
     >
       "Release a helper"
     </button>

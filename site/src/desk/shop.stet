@@ -7,6 +7,7 @@ import ../rules/forecast { forecast }
 import ../rules/money { pound }
 import ../rules/rods { Rod }
 import ../words
+import ./orders
 
 pub view Shop() {
   <section class="shop" aria-label="Shop" tabindex="-1">
@@ -59,8 +60,7 @@ view OnSale(ware: Ware, offer: Offer) {
       style.background-size="{@saved}% 100%"
       aria-label="{verb(ware)} {offer.title} for {words.pounds(@price)}"
       disabled={not office.firm.can_buy(ware)}
-      // The second half of a double click would buy whatever came on sale next.
-      on.click={if event.click_count < 2 { office.buy(ware) }}
+      on.click={orders.buy(ware, event.click_count)}
     >
       "{verb(ware)} for {words.pounds(@price)}"
     </button>
@@ -102,7 +102,7 @@ view ClerkSwitch() {
       type="checkbox"
       role="switch"
       checked={office.is_clerk_on_duty}
-      on.change={office.set_clerk_on_duty(checked)}
+      on.change={orders.set_clerk_on_duty(checked)}
     />
     "On duty"
   </label>

@@ -38,14 +38,13 @@ view StretchRow(plot: Plot) {
   live obstacle = office.firm.obstacle(@stretch, @rod)
   live is_under_way = not plot.party().is_empty()
 
-  // Send turns into Help, which the second half of a double click would then press.
+  // One button is Send and then Help, so that it keeps the keyboard's focus.
   fn press(click_count: Int) {
-    is_second_half = @has_just_sent and click_count == 2
-    @has_just_sent = not @is_under_way
-    if not @is_under_way {
+    follows_send = replace(edit @has_just_sent, not @is_under_way)
+    if @is_under_way {
+      orders.help(@stretch, click_count, follows_send)
+    } else {
       orders.send(@stretch, @rod)
-    } else if not is_second_half {
-      orders.help(@stretch)
     }
   }
 
