@@ -1,4 +1,4 @@
-// The coast as a camera sees it, in pixels.
+// The coast as lines of points, on the island or as a camera sees them.
 import ../rules/geometry { Disc, Point }
 import ../rules/island { Stretch }
 import ./camera { Camera }
@@ -6,13 +6,26 @@ import ./camera { Camera }
 // Wide strokes reach the screen from shore that's this many pixels outside it.
 const margin = 90.0
 
-// One stretch, from end to end, with corners at most `detail` pixels apart where it shows.
-pub fn shoreline(stretch: Stretch, camera: Camera, detail: F64) -> List<Point> {
+// One stretch from end to end, in inches. Inside `window`, its corners are at most `detail` apart.
+pub fn corners_of(stretch: Stretch, window: Disc, detail: F64) -> List<Point> {
   shore = stretch.shore()
-  corners = shore.outline(camera.window(margin: margin), detail / camera.scale)
-  var pixels = corners.map(corner => camera.to_screen(corner.point))
-  pixels.push(camera.to_screen(shore.to))
-  pixels
+  var points = shore.outline(window, detail).map(corner => corner.point)
+  points.push(shore.to)
+  points
+}
+
+// Enough of a stretch's corners to frame it by.
+fn sketch(stretch: Stretch) -> List<Point> {
+  corners_of(stretch, stretch.shore().bounds(), stretch.shore().size / 8.0)
+}
+
+pub const sketches = Stretch.all.map(sketch)
+pub const island_sketch = sketches.flat_map(points => points)
+
+// One stretch in pixels, with corners at most `detail` pixels apart where it shows.
+pub fn shoreline(stretch: Stretch, camera: Camera, detail: F64) -> List<Point> {
+  points = corners_of(stretch, camera.window(margin: margin), detail / camera.scale)
+  points.map(point => camera.to_screen(point))
 }
 
 // The whole way round.
@@ -20,9 +33,11 @@ pub fn coastline(camera: Camera, detail: F64) -> List<Point> {
   Stretch.all.flat_map(stretch => shoreline(stretch, camera, detail))
 }
 
-pub fn distance_to_line(line: [Point], pixel: Point) -> F64 {
+// The line between two corners may pass nearer than either, so this suits only corners that are
+// close together.
+pub fn distance_to_corners(corners: [Point], from: Point) -> F64 {
   var nearest = F64.infinity()
-  for corner in line { nearest = min(nearest, corner.distance_to(pixel)) }
+  for corner in corners { nearest = min(nearest, corner.distance_to(from)) }
   nearest
 }
 
@@ -36,8 +51,7 @@ pub fn stretch_near(camera: Camera, pixel: Point, reach: F64) -> Stretch? {
 
 // In inches from the middle of a disc. Close up, the corners are too far apart to go by alone.
 fn distance_to_shore(stretch: Stretch, around: Disc, detail: F64) -> F64 {
-  shore = stretch.shore()
-  corners = shore.outline(around, detail).map(corner => corner.point) + [shore.to]
+  corners = corners_of(stretch, around, detail)
   var nearest = F64.infinity()
   for i in 1..corners.size {
     (from, to) = (corners[i - 1], corners[i])

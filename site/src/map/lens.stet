@@ -14,6 +14,9 @@ import ./surveyor
 // With `by_hand`, the camera stays wherever it's put.
 pub type Subject = whole_island | stretch(Stretch) | spot(Shot) | by_hand
 
+// Stet's zoom buttons and gestures report Show all, and the 0 key, as a zoom by this factor.
+const show_all = 0.0
+
 pub var subject = Subject.whole_island
 
 pub var camera = Camera {
@@ -25,15 +28,6 @@ pub var camera = Camera {
 
 // Whether the camera has caught up with the party that it was asked to watch.
 var has_party = false
-
-const sketches = Stretch.all.map(sketch)
-const island_sketch = sketches.flat_map(points => points)
-
-// Enough of a stretch's corners to frame it by.
-fn sketch(stretch: Stretch) -> List<Point> {
-  shore = stretch.shore()
-  shore.outline(shore.bounds(), shore.size / 8.0).map(corner => corner.point) + [shore.to]
-}
 
 pub fn look_at(wanted: Subject) {
   if wanted != @subject { @has_party = false }
@@ -47,7 +41,7 @@ pub fn resize(width: F64, height: F64) {
 
 fn wanted_shot() -> Shot? {
   match @subject {
-    :whole_island => @camera.framing(island_sketch)
+    :whole_island => @camera.framing(coast.island_sketch)
     :stretch(stretch) => shot_of(@camera, office.firm, stretch)
     :spot(shot) => shot
     :by_hand => none
@@ -58,7 +52,7 @@ fn wanted_shot() -> Shot? {
 // brings the camera further down. A quick party is watched from higher up, so that the shore never
 // goes by at more than 960 pixels a second.
 fn shot_of(seen_by: Camera, watched: Firm, stretch: Stretch) -> Shot {
-  whole = seen_by.framing(sketches[Int(stretch)])
+  whole = seen_by.framing(coast.sketches[Int(stretch)])
   job = watched.plot(stretch).job else return whole
   if job.party.is_empty() { return whole }
   pace = F64(watched.party_pace(stretch))
@@ -95,7 +89,7 @@ pub fn advance(seconds: F64) {
 }
 
 pub fn follow(motion: Motion) {
-  if motion.scale == 0.0 { return look_at(:whole_island) }
+  if motion.scale == show_all { return look_at(:whole_island) }
   @subject = :by_hand
   @camera.drag(
     Point { x: motion.dx, y: motion.dy },
@@ -106,7 +100,7 @@ pub fn follow(motion: Motion) {
 
 // Zooms smoothly, and toward the shore so as not to end up staring at grass.
 pub fn zoom(growth: F64) {
-  if growth == 0.0 { return look_at(:whole_island) }
+  if growth == show_all { return look_at(:whole_island) }
 
   // A press that comes during a zoom goes on from where that was heading.
   var from = copy @camera

@@ -18,7 +18,9 @@ pub fn camera_on(tab: BrowserTab, stretch: Stretch?) -> Camera {
     height: box.height.round(),
   }
 
-  framed.jump(framed.framing(stretch.map(it => sketch(it)) else island_sketch))
+  framed.jump(
+    framed.framing(if stretch is some(it) { coast.sketches[Int(it)] } else { coast.island_sketch })
+  )
   framed
 }
 
@@ -157,7 +159,7 @@ test "far into a short rod's survey, its pegs are drawn on the shore, and so is 
   ahead = shore.outline(seen_by.window(), 0.0).filter(it => {
     it.mark > job.walk.peg.mark
       and is_clear_of_surveyor(seen_by, it.point)
-      and coast.distance_to_line(blue_line, it.point) * seen_by.scale > 5.0
+      and coast.distance_to_corners(blue_line, it.point) * seen_by.scale > 5.0
   })
 
   for corner in sample(ahead, 30) { expect is_inked(tab, seen_by, corner) }

@@ -6,7 +6,7 @@ import ../rules/island { Stretch }
 import ../rules/shore { Span, Terrain }
 import ../rules/units { foot, mile }
 import ./camera { Camera }
-import ./coast { distance_to_line }
+import ./coast { distance_to_corners }
 
 pub type Feature = mountain | hill | tree | tuft | wave
 
@@ -35,7 +35,7 @@ fn symbols_in_grid(camera: Camera, coast: [Point], level: Int) -> List<Symbol> {
       (across, down, luck) = fractions(seed)
       place = Point { x: F64(column) + 0.15 + 0.7 * across, y: F64(row) + 0.15 + 0.7 * down }
       (at, size) = (camera.to_screen(place.times(cell)), pixels * 0.16)
-      if luck > 0.7 or distance_to_line(coast, at) < size + 16.0 { continue }
+      if luck > 0.7 or distance_to_corners(coast, at) < size + 16.0 { continue }
       feature = if is_inside(coast, at) { land_feature(cell, luck) } else { Feature.wave }
       if feature != :wave or luck < 0.25 { found.push(Symbol { feature, at, size, opacity }) }
     }
