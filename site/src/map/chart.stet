@@ -4,17 +4,16 @@ import extra/gestures
 import extra/zoomable/buttons { Buttons }
 import ../office
 import ../rules/geometry { Point }
-import ../rules/island { Stretch }
 import ../rules/plot { Plot }
 import ../selection
 import ./backdrop { Backdrop }
 import ./camera { closest_scale, widest_scale }
 import ./ink
-import ./coast
 import ./lens
 import ./lettering
 import ./surveyor
 import ./surveys
+import ./taps
 import ./trails { Trails }
 
 pub view Chart() {
@@ -60,16 +59,9 @@ view Legend(plot: Plot) {
 }
 
 fn choose_at(pixel: Point) {
-  if stretch_at(pixel) is some(chosen) { selection.select(chosen) }
-}
-
-// A name's lettering comes first, then the nearest shore, and only then the space beside a name.
-fn stretch_at(pixel: Point) -> Stretch? {
-  pen = try document.create_element("canvas").get_context("2d")
-  (named, distance) = lettering.nearest_name(pen, lens.camera, selection.stretch, pixel)
-  if distance == 0.0 { return named }
-  if coast.stretch_near(lens.camera, pixel, 30.0) is some(shore) { return shore }
-  if distance <= 8.0 or lettering.is_in_clearing(named, lens.camera, pixel) { named } else { none }
+  if taps.stretch_at(lens.camera, selection.stretch, pixel) is some(chosen) {
+    selection.select(chosen)
+  }
 }
 
 fn press_key(event: KeyEvent) {

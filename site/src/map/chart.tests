@@ -1,5 +1,5 @@
 import test_tabs { BrowserTab, TestColor, css, open_blank_tab, wait }
-import ../helpers { figure, open_game, press_at }
+import ../helpers { figure, open_game }
 
 with test_tabs
 
@@ -70,20 +70,4 @@ test "the chart doesn't follow the mouse after a right click" {
   tab.point_at(canvas, 100.0, 100.0)
   wait(1s)
   expect colors_across(tab) == before
-}
-
-test "on a phone, a tap on a shore selects it though another's name is near" {
-  tab = open_game(touch_screen: (390, 664))
-  chart = tab.bounding_box(css("canvas"))
-
-  // These are positions on the page. The last is open sea.
-  for (x, y, title) in [
-    (137.0, 348.0, "Devil's Stair"),
-    (296.0, 265.0, "Long Strand"),
-    (197.0, 183.0, "Loch Dreich"),
-    (20.0, 250.0, "Loch Dreich"),
-  ] {
-    press_at(tab, css("canvas"), Point { x: x - chart.x, y: y - chart.y }, by_finger: true)
-    expect figure(tab, "li.selected strong") == title
-  }
 }

@@ -41,28 +41,6 @@ pub fn distance_to_corners(corners: [Point], from: Point) -> F64 {
   nearest
 }
 
-// The stretch that passes nearest to a pixel, if one is within `reach` pixels of it.
-pub fn stretch_near(camera: Camera, pixel: Point, reach: F64) -> Stretch? {
-  around = Disc { center: camera.to_island(pixel), radius: reach / camera.scale }
-  distances = Stretch.all.map(it => (distance_to_shore(it, around, 0.5 / camera.scale), it))
-  (distance, stretch) = try distances.min_by(pair => pair.0)
-  if distance <= around.radius { stretch } else { none }
-}
-
-// In inches from the middle of a disc. Close up, the corners are too far apart to go by alone.
-fn distance_to_shore(stretch: Stretch, around: Disc, detail: F64) -> F64 {
-  corners = corners_of(stretch, around, detail)
-  var nearest = F64.infinity()
-  for i in 1..corners.size {
-    (from, to) = (corners[i - 1], corners[i])
-    along = to.minus(from)
-    share = (around.center.minus(from).dot(along) / along.dot(along)).clamp(0.0, 1.0)
-    nearest = min(nearest, from.toward(to, share).distance_to(around.center))
-  }
-
-  nearest
-}
-
 // The corner of the shore that's nearest the middle of the screen, as a point on the island. It's
 // on the favored stretch if any of that shows.
 pub fn nearest_shore(camera: Camera, favored: Stretch) -> Point {

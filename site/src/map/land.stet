@@ -1,5 +1,6 @@
 // Paints the sea and the island, which change only when the camera moves.
 import browser
+import ../rules/geometry { Point }
 import ../rules/island { Stretch }
 import ../rules/shore { Terrain }
 import ./camera { Camera }
@@ -45,9 +46,16 @@ pub fn paint(pen: Pen, camera: Camera) {
 
 fn paint_symbols(pen: Pen, camera: Camera, symbols: [Symbol]) {
   for symbol in symbols {
-    if Stretch.all.any(it => lettering.is_in_clearing(it, camera, symbol.at)) { continue }
-    ornaments.paint_symbol(pen, symbol)
+    if not is_in_clearing(camera, symbol.at) { ornaments.paint_symbol(pen, symbol) }
   }
+}
+
+// The scenery leaves a clearing round each name, so that it can be read.
+fn is_in_clearing(camera: Camera, pixel: Point) -> Bool {
+  Stretch.all.any(stretch => {
+    offset = lettering.name_pixel(stretch, camera).minus(pixel)
+    offset.x.abs() < 50.0 and offset.y.abs() < 14.0
+  })
 }
 
 // Each stroke covers all but the rim of the one before, and the land covers their inner halves.

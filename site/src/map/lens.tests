@@ -1,28 +1,12 @@
 import test_tabs { BrowserTab, TestColor, css, wait }
-import ../helpers { figure, open_firm, open_game, press_at, test_start }
+import ../helpers { figure, open_firm, open_game, test_start }
 import ../rules/firms { firm_of_twelve, firm_with, off_duty }
 import ../rules/rods { Rod }
 import ../rules/shore { Corner, last_mark }
 import ../rules/survey { Walk }
+import ./chart_helpers { camera_on }
 
 with test_tabs
-
-// With none, it's on the whole island.
-pub fn camera_on(tab: BrowserTab, stretch: Stretch?) -> Camera {
-  box = tab.bounding_box(css("canvas"))
-  origin = Point { x: 0.0, y: 0.0 }
-  var framed = Camera {
-    center: origin,
-    scale: 1.0,
-    width: box.width.round(),
-    height: box.height.round(),
-  }
-
-  framed.jump(
-    framed.framing(if stretch is some(it) { coast.sketches[Int(it)] } else { coast.island_sketch })
-  )
-  framed
-}
 
 // The color that's drawn in the middle of a step, where the first step is 1.
 fn color_of_step(tab: BrowserTab, stretch: Stretch, rod: Rod, step: Int) -> TestColor {
@@ -46,19 +30,6 @@ test "the steps taken so far are drawn in red, over the old chart's in blue" {
   wait(5s)
   expect is_red(color_of_step(tab, :teeth, :mile, 8))
   expect is_blue(color_of_step(tab, :teeth, :league, 2))
-}
-
-test "a click on a shore or a name selects its stretch, and a click on open sea doesn't" {
-  tab = open_game()
-  tab.click("Rattle Bank")
-  wait(1s)
-  (teeth, framed) = (Stretch.teeth.shore(), camera_on(tab, :rattle))
-  press_at(tab, css("canvas"), framed.to_screen(teeth.outline(teeth.bounds(), 20_000.0)[2].point))
-  expect figure(tab, "h2") == "The Teeth"
-  press_at(tab, css("canvas"), Point { x: 20.0, y: 400.0 })
-  expect figure(tab, "h2") == "The Teeth"
-  press_at(tab, css("canvas"), framed.to_screen(Point { x: -7.4, y: 4.8 }.times(63_360.0)))
-  expect figure(tab, "h2") == "Rattle Bank"
 }
 
 test "with a short rod the camera keeps the surveyor in the middle, until it's moved by hand" {

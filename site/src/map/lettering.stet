@@ -21,7 +21,8 @@ table name_place(stretch: Stretch) -> (F64, F64) {
   :rattle   => (-7.4, 4.8)
 }
 
-fn name_pixel(stretch: Stretch, camera: Camera) -> Point {
+// The middle of a name.
+pub fn name_pixel(stretch: Stretch, camera: Camera) -> Point {
   (east, south) = name_place(stretch)
   camera.to_screen(Point { x: east, y: south }.times(F64(mile)))
 }
@@ -31,20 +32,16 @@ fn name_style(camera: Camera, is_selected: Bool) -> Text {
   if is_selected { "bold italic {size}px" } else { "italic {size}px" }
 }
 
-// Whether a pixel is in the clearing that the scenery leaves round a name.
-pub fn is_in_clearing(stretch: Stretch, camera: Camera, pixel: Point) -> Bool {
-  offset = name_pixel(stretch, camera).minus(pixel)
-  offset.x.abs() < 50.0 and offset.y.abs() < 14.0
-}
-
-// The name whose lettering is nearest to a pixel, and how many pixels away that is.
-pub fn nearest_name(pen: Pen, camera: Camera, selected: Stretch, pixel: Point) -> (Stretch, F64) {
-  distances = Stretch.all.map(it => {
-    style = name_style(camera, it == selected)
-    (it, ink.distance_to_text(pen, it.title, name_pixel(it, camera), style, pixel))
-  })
-
-  distances.min_by(pair => pair.1) else panic("there are no stretches")
+// How many pixels it is to the lettering of a name, which is 0 on it.
+pub fn distance_to_name(
+  pen: Pen,
+  camera: Camera,
+  stretch: Stretch,
+  is_selected: Bool,
+  pixel: Point,
+) -> F64 {
+  style = name_style(camera, is_selected)
+  ink.distance_to_text(pen, stretch.title, name_pixel(stretch, camera), style, pixel)
 }
 
 pub fn paint_names(pen: Pen, camera: Camera, selected: Stretch) {
