@@ -1,10 +1,21 @@
-import test_tabs { BoundingBox, css }
+import test_tabs { BoundingBox, TestColor, css, wait }
 import ../helpers { open_game, test_start }
 import ../rules/firms { firm_with, off_duty }
 import ../rules/rods { Rod }
 import ./chart_helpers { camera_on, room_for }
 
 with test_tabs
+
+test "the scale bar is as long as a mile of the chart" {
+  tab = open_game()
+  tab.click("The Teeth")
+  wait(1s)
+  framed = camera_on(tab, :teeth)
+  (end, y) = (16.0 + 63_360.0 * framed.scale, framed.height - 16.0)
+  expect tab.color_at(css("canvas"), end - 2.0, y)
+    == TestColor { r: 0x3b, g: 0x30, b: 0x24, a: 255 }
+  expect tab.color_at(css("canvas"), end + 2.0, y).g > 150
+}
 
 // The bar, and the length that's written over it.
 fn scale_bar_boxes(chart: BoundingBox, camera: Camera) -> List<BoundingBox> {
