@@ -1,5 +1,5 @@
 // The chief clerk, who finds work for idle surveyors. He knows only what's on the graphs.
-import ./firm { Firm }
+import ./firm { Firm, moves_no_money }
 import ./forecast { forecast }
 import ./island { Stretch, stretch_count }
 import ./ordering { filter_keeps_order }
@@ -9,13 +9,10 @@ import ./rods { Rod }
 // He spends nothing, pulls up nobody's pegs, takes nobody from a party, and hands out only the
 // shortest rod.
 pub spec fn only_finds_work(was: Firm, now: Firm) -> Bool {
-  now.outfit == was.outfit
-    and now.purse == was.purse
-    and now.spent == was.spent
-    and every i in 0..stretch_count {
-      is_reinforced(was.plots[i], now.plots[i])
-        or (was.plots[i].job is none and is_begun(was.plots[i], now.plots[i], was.outfit.rod))
-    }
+  moves_no_money(was, now) and every i in 0..stretch_count {
+    is_reinforced(was.plots[i], now.plots[i])
+      or (was.plots[i].job is none and is_begun(was.plots[i], now.plots[i], was.outfit.rod))
+  }
 }
 
 // Finds work for everyone who's idle: a new survey if there's one to begin, or else a party to
@@ -96,9 +93,7 @@ fn add_helpers(edit firm: Firm) {
 }
 
 spec fn only_adds_helpers(was: Firm, now: Firm) -> Bool {
-  now.outfit == was.outfit
-    and now.purse == was.purse
-    and now.spent == was.spent
+  moves_no_money(was, now)
     and every i in 0..stretch_count { is_reinforced(was.plots[i], now.plots[i]) }
 }
 

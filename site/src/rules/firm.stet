@@ -3,7 +3,7 @@ import json { Json }
 import ./account { Entry }
 import ./catalogue { Outfit, Surveyor, Ware }
 import ./island { Stretch, stretch_count }
-import ./money { pound }
+import ./money { is_a_penny_or_more, pound }
 import ./ordering { filter_keeps_order, is_rising }
 import ./plot { Plot, has_walked, is_begun, is_drawn_on, is_regrouped, is_released }
 import ./rods { Rod }
@@ -201,27 +201,32 @@ pub fn Firm.obstacle(self, stretch: Stretch, rod: Rod) -> Obstacle? {
   none
 }
 
+pub spec fn buys_nothing(was: Firm, now: Firm) -> Bool {
+  now.outfit == was.outfit and now.spent == was.spent
+}
+
+pub spec fn moves_no_money(was: Firm, now: Firm) -> Bool {
+  buys_nothing(was, now) and now.purse == was.purse
+}
+
+spec fn keeps_plots_except(was: Firm, now: Firm, changed: [Stretch]) -> Bool {
+  every i in 0..stretch_count {
+    changed.any(stretch => Int(stretch) == i) or identical(now.plots[i], was.plots[i])
+  }
+}
+
 // Nothing has changed but the work on this stretch.
 spec fn differs_only_at(was: Firm, now: Firm, stretch: Stretch) -> Bool {
-  now.outfit == was.outfit
-    and now.purse == was.purse
-    and now.spent == was.spent
-    and every i in 0..stretch_count { i == Int(stretch) or identical(now.plots[i], was.plots[i]) }
+  moves_no_money(was, now) and keeps_plots_except(was, now, [stretch])
 }
 
 // Away from this stretch, nothing has changed but that the lender, if there is one, has lost a
 // helper.
 spec fn only_borrows_for(was: Firm, now: Firm, stretch: Stretch) -> Bool {
-  now.outfit == was.outfit
-    and now.purse == was.purse
-    and now.spent == was.spent
-    and every i in 0..stretch_count {
-      if was.lender(stretch) is some(lender) and Int(lender) == i {
-        is_released(was.plots[i], now.plots[i])
-      } else {
-        i == Int(stretch) or identical(now.plots[i], was.plots[i])
-      }
-    }
+  lender = was.lender(stretch) else return differs_only_at(was, now, stretch)
+  moves_no_money(was, now)
+    and keeps_plots_except(was, now, [stretch, lender])
+    and is_released(was.plot(lender), now.plot(lender))
 }
 
 // Whoever was next to go has joined the end of this stretch's party, and nobody else has moved.
@@ -249,11 +254,10 @@ pub fn Firm.send(edit self, stretch: Stretch, rod: Rod) -> Bool {
   }
 
   claim keeps_leaders(old self, self)
-  claim @purse == old @purse and @coast() == old @coast()
   claim if result {
     @idle_surveyors().size == max(0, old @idle_surveyors().size - 1)
   } by {
-    one_fewer_idle(old self, self, old @next_to_go(stretch) else :pym)
+    one_fewer_idle(old self, self, old @next_to_go(stretch))
   }
 
   if @obstacle(stretch, rod) is not none { return false }
@@ -282,7 +286,7 @@ pub fn Firm.add_helper(edit self, stretch: Stretch) -> Bool {
   claim if result {
     @idle_surveyors().size == max(0, old @idle_surveyors().size - 1)
   } by {
-    one_fewer_idle(old self, self, old @next_to_go(stretch) else :pym)
+    one_fewer_idle(old self, self, old @next_to_go(stretch))
   }
 
   if not @can_help(stretch) { return false }
@@ -309,7 +313,6 @@ pub fn Firm.release_helper(edit self, stretch: Stretch) {
 pub fn Firm.recall(edit self, stretch: Stretch) {
   claim is_regrouped((old @plots)[Int(stretch)], @plots[Int(stretch)], [])
   claim differs_only_at(old self, self, stretch)
-  claim @purse == old @purse and @coast() == old @coast()
 
   @plots[Int(stretch)].recall()
 }
@@ -317,15 +320,13 @@ pub fn Firm.recall(edit self, stretch: Stretch) {
 // Banks what a survey's whole steps have earned so far, without waiting for its end.
 pub fn Firm.draw(edit self, stretch: Stretch) -> Bool {
   spec was = (old @plots)[Int(stretch)]
-  spec owed = was.walked() - was.account.record - was.account.drawn
-  claim result == (owed >= 4)
+  claim result == is_a_penny_or_more(was.owed())
   claim if not result { identical(self, old self) }
   claim if result {
-    @purse == old @purse + owed and is_drawn_on(was, @plots[Int(stretch)], owed)
+    @purse == old @purse + was.owed() and is_drawn_on(was, @plots[Int(stretch)], was.owed())
   }
 
-  claim @outfit == old @outfit and @spent == old @spent
-  claim every i in 0..stretch_count { i == Int(stretch) or identical(@plots[i], (old @plots)[i]) }
+  claim buys_nothing(old self, self) and keeps_plots_except(old self, self, [stretch])
 
   sum = @plots[Int(stretch)].draw() else return false
   @purse += sum
@@ -378,7 +379,7 @@ pub fn Firm.work(edit self, milliseconds: u32) -> List<Payment> {
   // just what the coast has.
   claim result.sum(payment => payment.rest) == @purse - old @purse
   claim @purse - old @purse == @coast() - old @coast() + @drawn() - old @drawn()
-  claim @outfit == old @outfit and @spent == old @spent
+  claim buys_nothing(old self, self)
   claim every payment in result { is_the_rest(old self, payment) }
 
   // Each new report has its payment, under the name of its own stretch.
@@ -396,7 +397,7 @@ pub fn Firm.work(edit self, milliseconds: u32) -> List<Payment> {
     invariant payments.sum(payment => payment.rest) == @purse - old @purse
     invariant @purse - old @purse == @coast() - old @coast() + @drawn() - old @drawn()
     invariant every payment in payments { is_the_rest(old self, payment) }
-    invariant @outfit == old @outfit and @spent == old @spent
+    invariant buys_nothing(old self, self)
     invariant every i in 0..stretch_count {
       @plots[i].account.entries == (old @plots)[i].account.entries + entries_for(payments, i)
     }
@@ -421,8 +422,7 @@ fn Firm.work_on(edit self, stretch: Stretch, milliseconds: u32) -> Payment? {
     payment.stretch == stretch and is_the_rest(old self, payment)
   }
 
-  claim @outfit == old @outfit and @spent == old @spent
-  claim every i in 0..stretch_count { i == Int(stretch) or identical(@plots[i], (old @plots)[i]) }
+  claim buys_nothing(old self, self) and keeps_plots_except(old self, self, [stretch])
   claim has_walked(
     (old @plots)[Int(stretch)],
     @plots[Int(stretch)],

@@ -2,7 +2,7 @@
 // they were given, so an hour away from the page comes to the same as an hour of watching it.
 import json { Json }
 import ./clerk
-import ./firm { Firm, Payment, entries_for, nobody_counts_twice }
+import ./firm { Firm, Payment, buys_nothing, entries_for, nobody_counts_twice }
 import ./island { stretch_count }
 import ./plot { Plot, has_walked }
 
@@ -23,8 +23,7 @@ const clerk_interval = 1000
 // bought.
 spec fn is_paid(was: Firm, now: Firm, payments: [Payment]) -> Bool {
   now.purse - was.purse == payments.sum(payment => payment.rest)
-    and now.outfit == was.outfit
-    and now.spent == was.spent
+    and buys_nothing(was, now)
     and every i in 0..stretch_count {
       now.plots[i].account.entries == was.plots[i].account.entries + entries_for(payments, i)
     }

@@ -3,7 +3,7 @@ import json { Json }
 import ./account { Account, Entry }
 import ./catalogue { Surveyor }
 import ./island { Stretch }
-import ./money { penny }
+import ./money { is_a_penny_or_more, penny }
 import ./rods { Rod }
 import ./shore { last_mark }
 import ./survey { Report, Walk, measure }
@@ -88,6 +88,9 @@ pub spec fn Plot.walked(self) -> Int {
   if @job is some(job) { job.walk.steps * job.walk.rod.inches } else { 0 }
 }
 
+// A farthing for each inch of that which is neither on record nor drawn for. It may be negative.
+pub spec fn Plot.owed(self) -> Int { @walked() - @account.record - @account.drawn }
+
 // The old chart was made with a rod a league long, and is the first record to beat.
 pub fn Plot.new(stretch: Stretch) -> Plot {
   claim result.stretch == stretch and result.job is none
@@ -121,8 +124,8 @@ pub fn Plot.least_pay(self, rod: Rod) -> Int {
 
 // What the unfinished survey's steps have earned and hasn't been drawn, if that's a penny or more.
 pub fn Plot.drawable(self) -> Size? {
-  spec owed = @walked() - @account.record - @account.drawn
-  claim if result is some(sum) { sum == owed and owed >= 4 } else { owed < 4 }
+  claim (result is not none) == is_a_penny_or_more(@owed())
+  claim if result is some(sum) { sum == @owed() }
 
   job = try @job
   sum = @least_pay(job.walk.rod) - @account.drawn

@@ -1,14 +1,15 @@
 part of firm
 
-proof fn one_fewer_idle(was: Firm, now: Firm, sent: Surveyor) {
-  require was.is_idle(sent) or every who: Surveyor { not was.is_idle(who) }
+// Sending someone leaves one fewer idle, unless nobody was idle and they had to be borrowed.
+proof fn one_fewer_idle(was: Firm, now: Firm, sent: Surveyor?) {
+  require (sent is some(who) and was.is_idle(who)) or every who: Surveyor { not was.is_idle(who) }
   require every who: Surveyor { now.is_idle(who) == (was.is_idle(who) and who != sent) }
 
   claim now.idle_surveyors().size == max(0, was.idle_surveyors().size - 1)
 
-  if was.is_idle(sent) {
-    idle_among(was, now, sent, Surveyor.all)
-    prove Surveyor.all.count(who => who == sent) == 1
+  if sent is some(chosen) and was.is_idle(chosen) {
+    idle_among(was, now, chosen, Surveyor.all)
+    prove Surveyor.all.count(who => who == chosen) == 1
   }
 }
 
