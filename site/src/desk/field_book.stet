@@ -38,7 +38,6 @@ fn written(line: Line, field: Str) -> Text {
 pub view FieldBook(on.close) {
   live lines =
     office.firm.plots.flat_map(plot => plot.account.entries.map(it => line(plot.stretch, it)))
-  live earned = @lines.sum(it => it.pay) + office.firm.drawn()
   live columns = [
     data_table.column("stretch", "Stretch", width: 150),
     data_table.column("rod", "Rod", width: 80, numeric: true),
@@ -67,7 +66,7 @@ pub view FieldBook(on.close) {
       view cell(row, field) { {written(row, field)} }
     </data_table.Table>
     <p id="book-total">
-      "Earned {words.money(@earned)}, and spent {words.money(office.firm.spent)}."
+      "Earned {words.money(office.firm.earned())}, and spent {words.money(office.firm.spent)}."
     </p>
   </dialog.Dialog>
 }

@@ -29,6 +29,6 @@ pub fn is_finished(firm: Firm) -> Bool {
 
 pub fn latest_letter(firm: Firm) -> Text {
   if not is_finished(firm) { return letter_at(firm.coast() / mile) }
-  (coast, pay) = (words.miles(firm.coast()), words.pounds(firm.purse + firm.spent))
+  (coast, pay) = (words.miles(firm.coast()), words.pounds(firm.earned()))
   "It is over. You have made {coast} of a 57-mile island, for {pay}. Nobody is to mention inches."
 }

@@ -27,20 +27,22 @@ pub fn Account.new(old_chart: Report) -> Account {
   Account { old_chart, entries: [], record: old_chart.inches() }
 }
 
-pub fn Account.earned(self) -> Int { @record - @old_chart.inches() }
-
 // The length that has been paid for, whether or not it's been reported.
 pub fn Account.paid_length(self) -> Int { @record + @drawn }
+
+// All that the Admiralty has paid here, including what's been drawn ahead.
+pub fn Account.earned(self) -> Int { @paid_length() - @old_chart.inches() }
 
 pub fn Account.draw(edit self, sum: Size) { @drawn += sum }
 
 // Enters a survey, and pays a farthing for each inch by which it beats the record. What's been
-// drawn counts toward that.
+// drawn is set against that pay, so the account earns only the rest.
 pub fn Account.file(edit self, report: Report) -> Entry {
   claim result.pay == max(0, report.inches() - old @record)
   claim result.report == report and @entries == old @entries + [result]
   claim @record == old @record + result.pay and @old_chart == old @old_chart
   claim @paid_length() == max(old @paid_length(), report.inches())
+  claim @earned() - old @earned() == max(0, result.pay - old @drawn)
 
   entry = Entry { report, pay: max(0, report.inches() - @record) }
   @entries.push(entry)

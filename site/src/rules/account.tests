@@ -9,6 +9,14 @@ test "a survey earns only its excess over the record" {
   expect account.record == 3996 and account.earned() == 396
 }
 
+test "what's drawn counts as earned, and a report then adds only the rest of its pay" {
+  var account = Account(Report { rod: :league, steps: 0, gap: 3600 })
+  account.draw(400)
+  expect account.earned() == 400
+  expect account.file(yards(110)).pay == 360 and account.earned() == 400
+  expect account.file(yards(112)).pay == 72 and account.earned() == 432
+}
+
 test "the order of the surveys doesn't change what they earn in all" (reports: List<Report>) {
   old_chart = Report { rod: :league, steps: 2, gap: 7 }
   var forward = Account(old_chart), backward = Account(old_chart)

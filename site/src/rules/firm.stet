@@ -19,7 +19,7 @@ pub type Firm {
   claim @plots.size == stretch_count
   claim every i, plot in @plots { Int(plot.stretch) == i }
   // Every farthing came from an inch of new coast, and the firm is never in debt.
-  claim @purse + @spent == @plots.sum(plot => plot.account.earned() + plot.account.drawn)
+  claim @purse + @spent == @plots.sum(plot => plot.account.earned())
   claim @purse >= 0 and @spent >= 0
   // All that it owns was on sale to it, and was paid for at the listed price.
   claim @outfit.could_be_bought() and @spent == @outfit.pounds() * pound
@@ -86,6 +86,13 @@ pub fn Firm.coast(self) -> Int { @plots.sum(plot => plot.account.record) }
 
 // What's been drawn for coast that no report has claimed yet.
 pub fn Firm.drawn(self) -> Int { @plots.sum(plot => plot.account.drawn) }
+
+// All that the firm has been paid, including what's been drawn ahead.
+pub fn Firm.earned(self) -> Int {
+  claim result == @purse + @spent
+
+  @plots.sum(plot => plot.account.earned())
+}
 
 // How many surveyors have been hired.
 pub spec fn Firm.staff(self) -> Int { Int(@outfit.surveyor) + 1 }
@@ -432,9 +439,11 @@ fn Firm.work_on(edit self, stretch: Stretch, milliseconds: u32) -> Payment? {
     == (old @plots)[Int(stretch)].account.entries
       + (if result is some(payment) { [payment.entry] } else { [] })
 
-  drawn = @plot(stretch).account.drawn
-  entry = try @plots[Int(stretch)].work(Int(milliseconds) * @party_pace(stretch))
-  rest = max(0, entry.pay - drawn)
+  effort = Int(milliseconds) * @party_pace(stretch)
+  edit plot = @plots[Int(stretch)]
+  earned_before = plot.account.earned()
+  entry = try plot.work(effort)
+  rest = plot.account.earned() - earned_before
   @purse += rest
   Payment { stretch, entry, rest }
 }

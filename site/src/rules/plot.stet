@@ -266,7 +266,7 @@ pub fn Plot.work(edit self, effort: Size) -> Entry? {
   claim if result is some(entry) {
     @job is none
       and entry.pay == max(0, entry.report.inches() - old @account.record)
-      and @account.earned() == old @account.earned() + entry.pay
+      and @account.record == old @account.record + entry.pay
   } else {
     identical(@account, old @account) and @party() == old @party()
   }
