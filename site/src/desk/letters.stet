@@ -1,6 +1,5 @@
 // The Admiralty's letters, which teach the game at first and then follow the coast's growth.
 import ../rules/firm { Firm }
-import ../rules/island { Stretch }
 import ../rules/units { mile }
 import ../words
 
@@ -21,14 +20,8 @@ table letter_at(miles: Int) -> Str {
   else      => "The Navy now consists of one rowing boat and your invoices."
 }
 
-pub fn is_finished(firm: Firm) -> Bool {
-  claim result == every stretch: Stretch { firm.plot(stretch).account.has_used(:foot) }
-
-  firm.plots.all(plot => plot.account.has_used(:foot))
-}
-
 pub fn latest_letter(firm: Firm) -> Text {
-  if not is_finished(firm) { return letter_at(firm.coast() / mile) }
+  if not firm.is_contract_finished() { return letter_at(firm.coast() / mile) }
   (coast, pay) = (words.miles(firm.coast()), words.pounds(firm.earned()))
   "It is over. You have made {coast} of a 57-mile island, for {pay}. Nobody is to mention inches."
 }

@@ -6,7 +6,7 @@ test "the contract ends when the foot rod has been all the way round" {
   var firm = firm_with(:foot)
   expect latest_letter(firm).starts_with("We have bought up every rod")
   for stretch in Stretch.all {
-    expect not is_finished(firm) and not latest_letter(firm).starts_with("It is over.")
+    expect not firm.is_contract_finished() and not latest_letter(firm).starts_with("It is over.")
     complete(edit firm, stretch, :foot)
   }
 

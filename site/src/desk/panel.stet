@@ -87,7 +87,7 @@ view NextSurvey(plot: Plot) {
     }
     <Drawing plot={plot} rod={@rod}/>
     if @obstacle is none { <Borrowing stretch={plot.stretch}/> }
-    if @obstacle is some(:nobody_to_spare) {
+    if @obstacle is some(:nobody_to_send) {
       <p class="hint">"Everyone is out. Wait, recall someone or hire another."</p>
     }
   </form>

@@ -18,7 +18,7 @@ pub fn read_game(text: Str) -> Game? {
 fn is_sound(plot: Plot, outfit: Outfit) -> Bool {
   if plot.account != refiled(plot) or not could_be_drawn(plot, outfit) { return false }
   job = plot.job else return true
-  was_walked(plot.stretch, job.walk)
+  steps_lead_to_peg(plot.stretch, job.walk)
 }
 
 // The account that the same rods would have made, in the same order.
@@ -43,8 +43,9 @@ fn could_be_drawn(plot: Plot, outfit: Outfit) -> Bool {
   })
 }
 
-// Only the steps since the last milestone have to be taken again.
-fn was_walked(stretch: Stretch, walk: Walk) -> Bool {
+// Whether so many steps really end at the saved peg. Only those since the last milestone have to be
+// taken again.
+fn steps_lead_to_peg(stretch: Stretch, walk: Walk) -> Bool {
   shore = stretch.shore()
   steps = walk.steps - walk.steps % milestone_steps
   if steps == 0 {

@@ -24,11 +24,11 @@ fn walk_of(stretch: Stretch, rod: Rod, steps: Int) -> Walk {
 test "a long survey is believed at its own count of steps, and at no other" {
   steps = each(0, 1, 9999, 10_000, 10_001, 20_000, 29_999, 31_846)
   walk = walk_of(:marbles, :yard, steps)
-  expect was_walked(:marbles, walk) and not was_walked(:loch, walk)
+  expect steps_lead_to_peg(:marbles, walk) and not steps_lead_to_peg(:loch, walk)
   for forged in [0, steps - 1, steps + 1, steps + 10_000, 40_000, 4_294_967_295] {
     if forged < 0 or forged == steps { continue }
     text = json.encode(walk).replace(`"steps":` + "{steps}", `"steps":` + "{forged}")
-    expect not was_walked(:marbles, json.decode<Walk>(text))
+    expect not steps_lead_to_peg(:marbles, json.decode<Walk>(text))
   }
 }
 

@@ -1,7 +1,7 @@
 // What there is to buy. Prices are in pounds.
 //
 // The island has only so many miles to give each rod, so each thing goes on sale with a certain
-// rod. That way no spending spree can leave the firm short of the next one, as firm.tests checks.
+// rod. That way no spending spree can leave the firm short of the next one, as economy.stet proves.
 import json { Json }
 import ./rods { Rod }
 

@@ -5,7 +5,7 @@ import ./catalogue { Outfit, Surveyor, Ware }
 import ./island { Stretch, stretch_count }
 import ./money { is_a_penny_or_more, pound }
 import ./ordering { filter_keeps_order, is_rising }
-import ./plot { Plot, has_walked, is_begun, is_drawn_on, is_regrouped, is_released }
+import ./plot { Plot, is_begun, is_drawn_on, is_regrouped, is_released, is_worked_by_each }
 import ./rods { Rod }
 
 part proofs/firm
@@ -94,6 +94,13 @@ pub fn Firm.earned(self) -> Int {
   @plots.sum(plot => plot.account.earned())
 }
 
+// The contract ends when the foot rod has been all the way round.
+pub fn Firm.is_contract_finished(self) -> Bool {
+  claim result == every stretch: Stretch { @plot(stretch).account.has_used(:foot) }
+
+  @plots.all(plot => plot.account.has_used(:foot))
+}
+
 // How many surveyors have been hired.
 pub spec fn Firm.staff(self) -> Int { Int(@outfit.surveyor) + 1 }
 
@@ -132,14 +139,15 @@ pub fn Firm.steps_a_minute(self) -> Int {
 }
 
 // Someone is idle, or is helping on another stretch.
-spec fn Firm.has_spare(self, stretch: Stretch) -> Bool {
+spec fn Firm.has_someone_for(self, stretch: Stretch) -> Bool {
   (any who: Surveyor { @is_idle(who) })
     or any other: Stretch { other != stretch and @plot(other).party().size > 1 }
 }
 
 // The stretch that an order for this one would borrow a helper from, if it has to and can.
 pub fn Firm.lender(self, stretch: Stretch) -> Stretch? {
-  claim (result is not none) == (@has_spare(stretch) and every who: Surveyor { not @is_idle(who) })
+  claim (result is not none)
+    == (@has_someone_for(stretch) and every who: Surveyor { not @is_idle(who) })
 
   // It has the largest party elsewhere, and is the first in the list of any that are as large.
   claim if result is some(lender) {
@@ -163,7 +171,7 @@ pub fn Firm.lender(self, stretch: Stretch) -> Stretch? {
 
 // Who would go, if an order for this stretch began, carried on or helped a survey.
 pub fn Firm.next_to_go(self, stretch: Stretch) -> Surveyor? {
-  claim (result is not none) == @has_spare(stretch)
+  claim (result is not none) == @has_someone_for(stretch)
 
   // It's the helper who joined the lender last, or else the idle surveyor who was hired first.
   claim if result is some(who) {
@@ -189,7 +197,7 @@ fn Firm.borrow_for(edit self, stretch: Stretch) {
   if @lender(stretch) is some(lender) { @release_helper(lender) }
 }
 
-pub type Obstacle = being_surveyed | no_such_rod | already_measured | nobody_to_spare
+pub type Obstacle = being_surveyed | no_such_rod | already_measured | nobody_to_send
 
 // What stops this survey from being ordered, if anything does.
 pub fn Firm.obstacle(self, stretch: Stretch, rod: Rod) -> Obstacle? {
@@ -198,13 +206,13 @@ pub fn Firm.obstacle(self, stretch: Stretch, rod: Rod) -> Obstacle? {
     == (@plots[Int(stretch)].party().is_empty()
       and rod.inches >= @outfit.rod.inches
       and not @plots[Int(stretch)].account.has_used(rod)
-      and @has_spare(stretch))
+      and @has_someone_for(stretch))
 
   plot = @plot(stretch)
   if not plot.party().is_empty() { return :being_surveyed }
   if not @outfit.has_rod(rod) { return :no_such_rod }
   if plot.account.has_used(rod) { return :already_measured }
-  if @next_to_go(stretch) is none { return :nobody_to_spare }
+  if @next_to_go(stretch) is none { return :nobody_to_send }
   none
 }
 
@@ -275,7 +283,7 @@ pub fn Firm.send(edit self, stretch: Stretch, rod: Rod) -> Bool {
 }
 
 pub fn Firm.can_help(self, stretch: Stretch) -> Bool {
-  claim result == (@plot(stretch).party().size > 0 and @has_spare(stretch))
+  claim result == (@plot(stretch).party().size > 0 and @has_someone_for(stretch))
 
   not @plot(stretch).party().is_empty() and @next_to_go(stretch) is not none
 }
@@ -396,7 +404,7 @@ pub fn Firm.work(edit self, milliseconds: u32) -> List<Payment> {
 
   // Everyone who's out works for all of that time, at the firm's pace.
   claim every i in 0..stretch_count {
-    has_walked((old @plots)[i], @plots[i], milliseconds * @outfit.kit.pace)
+    is_worked_by_each((old @plots)[i], @plots[i], milliseconds * @outfit.kit.pace)
   }
 
   var payments = List<Payment>()
@@ -410,7 +418,7 @@ pub fn Firm.work(edit self, milliseconds: u32) -> List<Payment> {
     }
 
     invariant every i in 0..at {
-      has_walked((old @plots)[i], @plots[i], milliseconds * @outfit.kit.pace)
+      is_worked_by_each((old @plots)[i], @plots[i], milliseconds * @outfit.kit.pace)
     }
 
     invariant every i in at..stretch_count { identical(@plots[i], (old @plots)[i]) }
@@ -430,7 +438,7 @@ fn Firm.work_on(edit self, stretch: Stretch, milliseconds: u32) -> Payment? {
   }
 
   claim buys_nothing(old self, self) and keeps_plots_except(old self, self, [stretch])
-  claim has_walked(
+  claim is_worked_by_each(
     (old @plots)[Int(stretch)],
     @plots[Int(stretch)],
     milliseconds * @outfit.kit.pace,

@@ -26,7 +26,7 @@ test "an order that makes no sense is refused" {
   expect firm.obstacle(:teeth, :league) == Obstacle.already_measured
   expect firm.send(:teeth, :mile)
   expect firm.obstacle(:teeth, :mile) == Obstacle.being_surveyed
-  expect firm.obstacle(:loch, :mile) == Obstacle.nobody_to_spare
+  expect firm.obstacle(:loch, :mile) == Obstacle.nobody_to_send
   _ = firm.work(60_000)
   expect firm.obstacle(:teeth, :mile) == Obstacle.already_measured
 }

@@ -4,7 +4,7 @@ import json { Json }
 import ./clerk
 import ./firm { Firm, Payment, buys_nothing, entries_for, nobody_counts_twice }
 import ./island { stretch_count }
-import ./plot { Plot, has_walked }
+import ./plot { Plot, is_worked_by_each }
 
 part proofs/game
 
@@ -52,7 +52,7 @@ spec fn kept_pace(was: Game, now: Firm, milliseconds: Int) -> Bool {
 spec fn plot_kept_pace(was: Plot, now: Plot, effort: Int, has_clerk: Bool) -> Bool {
   opaque
 
-  if not has_clerk { return has_walked(was, now, effort) }
+  if not has_clerk { return is_worked_by_each(was, now, effort) }
   before = was.job else return true
   if before.party.is_empty() { return identical(now, was) }
   if now.account.has_used(before.walk.rod) { return true }

@@ -26,12 +26,12 @@ const by_promise = [
   :sands,
 ]
 
-// `walked` is the milliseconds that one surveyor would have taken to come this far.
+// `milliseconds` is how long one surveyor would have taken to come this far.
 type Shore {
   party: List<Surveyor> = [],
   is_begun: Bool = false,
   is_done: Bool = false,
-  walked: Int = 0,
+  milliseconds: Int = 0,
   drawn: Int = 0,
 }
 
@@ -72,7 +72,7 @@ fn Model.clerk_looks(edit self) {
 
 fn Model.draw(edit self, stretch: Stretch) -> Bool {
   edit shore = @shores[Int(stretch)]
-  inches = shore.walked / milliseconds_a_step * 330 * 12
+  inches = shore.milliseconds / milliseconds_a_step * 330 * 12
   earned = inches - almanac.report(stretch, :furlong).inches()
   if shore.is_done or earned - shore.drawn < 4 { return false }
   shore.drawn = earned
@@ -83,8 +83,9 @@ fn Model.draw(edit self, stretch: Stretch) -> Bool {
 fn Model.tick(edit self) {
   for stretch in Stretch.all {
     edit shore = @shores[Int(stretch)]
-    shore.walked += 100 * shore.party.size
-    if shore.walked >= (almanac.report(stretch, :half_furlong).steps + 1) * milliseconds_a_step {
+    shore.milliseconds += 100 * shore.party.size
+    if shore.milliseconds
+        >= (almanac.report(stretch, :half_furlong).steps + 1) * milliseconds_a_step {
       shore.is_done = true
       shore.party.clear()
     }
@@ -112,7 +113,7 @@ fn expect_alike(game: Game, model: Model, payments: [Payment]) {
     expect plot.party() == shore.party
     expect (plot.job is not none) == (shore.is_begun and not shore.is_done)
     if plot.job is some(job) {
-      expect Int(job.walk.steps) * 60_000 + job.effort == shore.walked * 120
+      expect Int(job.walk.steps) * 60_000 + job.effort == shore.milliseconds * 120
     }
 
     paid = payments.filter(payment => payment.stretch == stretch)

@@ -59,7 +59,7 @@ pub type Plot {
   // reach.
   claim every method {
     @account.paid_length() == max(old @account.paid_length(), @account.record)
-      or old @account.paid_length() < @account.paid_length() == @walked()
+      or old @account.paid_length() < @account.paid_length() == @stepped_inches()
   }
   // What's filed is the report of a whole walk, however often that was left and carried on.
   claim every method {
@@ -84,12 +84,12 @@ pub spec fn Plot.toil(self) -> Int {
 }
 
 // The length of the unfinished survey's whole steps.
-pub spec fn Plot.walked(self) -> Int {
+pub spec fn Plot.stepped_inches(self) -> Int {
   if @job is some(job) { job.walk.steps * job.walk.rod.inches } else { 0 }
 }
 
 // A farthing for each inch of that which is neither on record nor drawn for. It may be negative.
-pub spec fn Plot.owed(self) -> Int { @walked() - @account.record - @account.drawn }
+pub spec fn Plot.owed(self) -> Int { @stepped_inches() - @account.record - @account.drawn }
 
 // The old chart was made with a rod a league long, and is the first record to beat.
 pub fn Plot.new(stretch: Stretch) -> Plot {
@@ -250,8 +250,8 @@ pub spec fn is_worked(was: Plot, now: Plot, effort: Int) -> Bool {
     and (entry.report.steps + 1) * effort_per_step <= before.toil() + effort
 }
 
-// Likewise, where each member of the party has spent this much.
-pub spec fn has_walked(was: Plot, now: Plot, effort_each: Int) -> Bool {
+// As `is_worked`, where each member of the party has spent this much.
+pub spec fn is_worked_by_each(was: Plot, now: Plot, effort_each: Int) -> Bool {
   is_worked(was, now, was.party().size * effort_each)
 }
 

@@ -6,7 +6,9 @@ proof fn work_keeps_pace(was: Game, then: Firm, now: Firm, earlier: Int, later: 
   spec has_clerk = was.firm.outfit.has_clerk and was.is_clerk_on_duty
 
   require kept_pace(was, then, earlier), later >= 0
-  require every i in 0..stretch_count { has_walked(then.plots[i], now.plots[i], later * pace) }
+  require every i in 0..stretch_count {
+    is_worked_by_each(then.plots[i], now.plots[i], later * pace)
+  }
 
   claim kept_pace(was, now, earlier + later)
 
@@ -25,7 +27,9 @@ proof fn work_keeps_pace(was: Game, then: Firm, now: Firm, earlier: Int, later: 
 }
 
 proof fn effort_adds_up(was: Plot, then: Plot, now: Plot, effort: Int, more: Int, has_clerk: Bool) {
-  require plot_kept_pace(was, then, effort, has_clerk), has_walked(then, now, more), more >= 0
+  require plot_kept_pace(was, then, effort, has_clerk),
+    is_worked_by_each(then, now, more),
+    more >= 0
 
   claim plot_kept_pace(was, now, effort + more, has_clerk)
 }
@@ -48,7 +52,7 @@ proof fn work_takes_time(was: Firm, then: Firm, now: Firm, earlier: Int, later: 
   spec effort = later * was.outfit.kit.pace
 
   require took_time(was, then, earlier), later >= 0, then.outfit == was.outfit
-  require every i in 0..stretch_count { has_walked(then.plots[i], now.plots[i], effort) }
+  require every i in 0..stretch_count { is_worked_by_each(then.plots[i], now.plots[i], effort) }
 
   claim took_time(was, now, earlier + later)
 
