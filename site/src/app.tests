@@ -24,6 +24,22 @@ test "a first survey pays for its excess when it ends, and frees the surveyor" {
   expect tab.is_disabled("Send to The Teeth") and tab.is_enabled("Send to Long Strand")
 }
 
+test "the README's first survey goes just as it's shown" {
+  tab = open_game()
+  expect tab.texts(css("header dd")) == ["56.86 mi", "1 of 1", "£0"]
+  expect figure(tab, "#row-teeth .record") == "6.54 mi"
+  tab.click("Send to The Teeth")
+  expect figure(tab, "#under-way h3") == "Mr Pym, with the mile rod"
+  wait(7s)
+  expect tab.texts(css("#report dt"))[0] == "9 steps × 1 mi"
+  report = tab.texts(css("#report dd"))
+  expect report[1] == "+ 4,844 ft 8 in" and report[4] == "3 mi 1,993 ft 10 in"
+  expect tab.texts(css("header dd")) == ["60.24 mi", "1 of 1", "£222 18s 5½d"]
+  tab.click("Send to Gannet Cliffs")
+  wait(5s)
+  expect tab.is_enabled("Buy half-mile rod for £250")
+}
+
 test "a busy firm survives being played at random" {
   set_time_limit(120s)
   tab = open_game(saved: Game { firm: firm_with(:furlong), clock: test_start })
