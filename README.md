@@ -17,9 +17,9 @@ Chromium.
 1. Open a new game. The coastline is 56.86 mi, the purse holds £0, and Mr Pym is idle.
 2. Press **Send** in the row for The Teeth, whose record is 6.54 mi. The chart turns to it, and Mr
    Pym sets out with the mile rod.
-3. Wait seven seconds. He reports 9 steps × 1 mi and a final gap of 4,844 ft 8 in, which is 3 mi
-   1,993 ft 10 in more than the record. The purse now holds £222 18s 5½d, and the coastline is 60.24
-   mi.
+3. Wait seven seconds. He reports 9 steps × 1 mi and a final gap of 4,844 ft 8 in, which is
+   3 mi 1,993 ft 10 in more than the record. The purse now holds £222 18s 5½d, and the coastline
+   is 60.24 mi.
 4. Send him to Gannet Cliffs, and five seconds later you have enough for the half-mile rod, at £250.
 
 ## The rules
@@ -177,7 +177,7 @@ These hold for any one game that's played from a new firm.
   a gap that's shorter than the rod. No rod is reported twice on a stretch.
 - A survey's pay, a draw, and the rest that the purse gets at the end are just the sums given above.
   No inch is paid for twice or before it's walked, even if a survey is given up. A draw changes no
-  survey or record, and only the player's order makes one.
+  survey or record, and neither work nor the clerk draws anything.
 - A guess gives way to "at least" just when the steps outrun the graph, and until then the steps
   left are counted to the graph's length. That sum is all that the steps have earned. It never falls
   while the survey keeps its pegs, and the report's pay is never less.

@@ -2,7 +2,7 @@
 // the office.
 //
 // A `click_count` is 0 from the keyboard, 1 for a click, 2 for the second half of a double click,
-// and so on. An order takes one if its button could do something else by that second half.
+// and so on. Help, Draw and Buy go by it, and the other buttons act on every click.
 import widgets/dialog
 import ../map/lens
 import ../office
